@@ -1,0 +1,92 @@
+import random
+
+test "a small plan in full" {
+  planned = plan([3, 9, 2, 50, 10, 3, 8], Settings { budget: 20, max_classes: 2 })
+  expect planned.padded_lengths == [3, 10]
+  expect planned.batches == [
+    Batch { padded_length: 3, positions: [0, 2, 5] },
+    Batch { padded_length: 10, positions: [1, 4] },
+    Batch { padded_length: 10, positions: [6] },
+  ]
+  expect planned.oversized == [3]
+  expect planned.padding == 4
+  expect planned.waste() == 4.0 / 39.0
+}
+
+test "an item as long as the budget fits, and a longer one doesn't" {
+  planned = plan([11, 10], Settings { budget: 10, max_classes: 1 })
+  expect planned.batches == [Batch { padded_length: 10, positions: [1] }]
+  expect planned.oversized == [0]
+}
+
+test "there are no batches if no item fits" {
+  count = each(0, 2)
+  planned = plan(List.filled(count, 11), Settings { budget: 10, max_classes: 3 })
+  expect planned.batches == [] and planned.padded_lengths == [] and planned.oversized.size == count
+  expect planned.padding == 0 and planned.waste() == 0.0
+}
+
+test "empty items share one batch" {
+  planned = plan([0, 0, 0], Settings { budget: 1, max_classes: 1 })
+  expect planned.batches == [Batch { padded_length: 0, positions: [0, 1, 2] }]
+  expect planned.waste() == 0.0
+}
+
+test "a class is split evenly, with no small batch at the end" {
+  planned = plan(List.filled(11, 2), Settings { budget: 10, max_classes: 1 })
+  expect planned.batches.map(batch => batch.positions.size) == [4, 4, 3]
+}
+
+test "the padding may be too large for an Int" {
+  top = Int.max_value()
+  planned = plan([0, top, 0, 0], Settings { budget: top, max_classes: 1 })
+  expect planned.padding == 3 * i128(top) and planned.waste() == 0.75
+}
+
+test "bad input is refused" {
+  expect plan([1], Settings { budget: each(0, -1), max_classes: 1 }) fails :budget_below_one
+  expect plan([1], Settings { budget: 1, max_classes: each(0, -1) }) fails :max_classes_below_one
+  expect plan([1, -1, -2], Settings { budget: 1, max_classes: 1 }) fails :negative_length(1)
+  expect "{Problem.negative_length(1)}" == "the item at position 1 has a negative length"
+}
+
+// Checks a plan against the rules in NOTES.md. classes.tests checks that the padding is the least.
+fn expect_rules(lengths: [Int], settings: Settings) {
+  planned = plan(lengths, settings)
+  expect planned.padded_lengths.size <= settings.max_classes
+  expect Set.of(planned.batches.map(batch => batch.padded_length)) == Set.of(planned.padded_lengths)
+
+  var times_seen = List.filled(lengths.size, 0), padding: i128 = 0
+  for batch in planned.batches {
+    expect not batch.positions.is_empty() and batch.positions.is_sorted()
+    expect i128(batch.positions.size) * batch.padded_length <= settings.budget
+    for position in batch.positions {
+      length = lengths[position]
+      expect planned.padded_lengths.filter(each => each >= length).min() == batch.padded_length
+      times_seen[position] += 1
+      padding += batch.padded_length - length
+    }
+  }
+
+  expect planned.padding == padding
+  expect planned.oversized.is_sorted()
+  for position in planned.oversized {
+    expect lengths[position] > settings.budget
+    times_seen[position] += 1
+  }
+
+  expect times_seen.all(times => times == 1)
+}
+
+type Length = Int where it >= 0
+type Positive = Int where it >= 1
+
+test "any plan keeps the rules" (lengths: List<Length>, budget: Positive, max_classes: Positive) {
+  expect_rules(lengths, Settings { budget, max_classes })
+}
+
+test "plans with many batches keep the rules" {
+  var rng = random.new(each(0..200))
+  lengths = List.filled_by(rng.below(150), _ => rng.below(rng.between(1, 60)))
+  expect_rules(lengths, Settings { budget: rng.between(1, 200), max_classes: rng.between(1, 8) })
+}
