@@ -12,15 +12,22 @@ pub data Settings {
   budget: Int,
   // The most distinct padded lengths that the plan may use.
   max_classes: Int,
+  // How many batches run at the same time.
+  workers: Int = 1,
 }
 
-pub type Problem = budget_below_one | max_classes_below_one | negative_length(Size)
+pub type Problem =
+  | budget_below_one
+  | max_classes_below_one
+  | workers_below_one
+  | negative_length(Size)
 
 Problem is Shown {
   fn text(self) -> Text {
     match self {
       :budget_below_one => "the budget has to be at least 1"
       :max_classes_below_one => "max_classes has to be at least 1"
+      :workers_below_one => "there has to be at least 1 worker"
       :negative_length(position) => "the item at position {position} has a negative length"
     }
   }
@@ -29,7 +36,10 @@ Problem is Shown {
 pub type Plan {
   // The lengths that were chosen, in rising order.
   pub readonly padded_lengths: List<Int>,
+  // The batches from the costliest down. They're dealt like cards, so batch i goes to worker
+  // i % workers, and runs in step i / workers.
   pub readonly batches: List<Batch>,
+  pub readonly workers: Int,
   // The positions of the items that are longer than the budget, in rising order. They're in no
   // batch, and have no say in the padded lengths.
   pub readonly oversized: List<Size>,
@@ -42,6 +52,7 @@ pub fn plan(lengths: [Int], settings: Settings) -> Plan fails Problem {
   budget = settings.budget
   if budget < 1 { fail :budget_below_one }
   if settings.max_classes < 1 { fail :max_classes_below_one }
+  if settings.workers < 1 { fail :workers_below_one }
   if lengths.find_where(length => length < 0) is some(position) { fail :negative_length(position) }
 
   var fitting = List<Size>(), oversized = List<Size>()
@@ -51,8 +62,12 @@ pub fn plan(lengths: [Int], settings: Settings) -> Plan fails Problem {
 
   padded_lengths = classes.choose(fitting.map(position => lengths[position]), settings.max_classes)
   groups = filling.group(lengths, fitting, padded_lengths)
-  batches = groups.flat_map(class => class.split(class.fewest_batches(budget)))
-  Plan { padded_lengths, batches, oversized, padding: padding_of(batches, lengths) }
+  var batches = groups.flat_map(class => class.split(class.fewest_batches(budget)))
+
+  // A step lasts as long as its costliest batch, so this order gives the least total time.
+  batches.sort_by_int(batch => -batch.cost())
+  padding = padding_of(batches, lengths)
+  Plan { padded_lengths, batches, workers: settings.workers, oversized, padding }
 }
 
 fn padding_of(batches: [Batch], lengths: [Int]) -> i128 {
@@ -65,4 +80,17 @@ fn padding_of(batches: [Batch], lengths: [Int]) -> i128 {
 pub fn Plan.waste(self) -> F64 {
   cost = @batches.sum(batch => i128(batch.cost()))
   if cost == 0 { 0.0 } else { F64(@padding) / F64(cost) }
+}
+
+// The batches that run at the same time, step by step. Each step has them in the order of their
+// workers.
+pub fn Plan.steps(self) -> List<[Batch]> { @batches.chunks(@workers).list() }
+
+// The indexes in `batches` of one worker's batches, step by step. Workers are numbered from 0.
+pub fn Plan.batch_indexes(self, worker: Int) -> List<Size> {
+  require 0 <= worker < @workers
+
+  var indexes = List<Size>()
+  for index in worker..@batches.size by @workers { indexes.push(index) }
+  indexes
 }

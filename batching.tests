@@ -4,9 +4,9 @@ test "a small plan in full" {
   planned = plan([3, 9, 2, 50, 10, 3, 8], Settings { budget: 20, max_classes: 2 })
   expect planned.padded_lengths == [3, 10]
   expect planned.batches == [
-    Batch { padded_length: 3, positions: [0, 2, 5] },
     Batch { padded_length: 10, positions: [1, 4] },
     Batch { padded_length: 10, positions: [6] },
+    Batch { padded_length: 3, positions: [0, 2, 5] },
   ]
   expect planned.oversized == [3]
   expect planned.padding == 4
@@ -37,6 +37,18 @@ test "a class is split evenly, with no small batch at the end" {
   expect planned.batches.map(batch => batch.positions.size) == [4, 4, 3]
 }
 
+test "batches of like cost run together" {
+  planned = plan([6, 10, 7, 9], Settings { budget: 10, max_classes: 4, workers: 2 })
+  expect planned.steps().map(step => step.map(batch => batch.cost())) == [[10, 9], [7, 6]]
+  expect planned.batch_indexes(0) == [0, 2] and planned.batch_indexes(1) == [1, 3]
+}
+
+test "there may be far more workers than items" {
+  planned = plan([1, 2], Settings { budget: 10, max_classes: 2, workers: Int.max_value() })
+  expect planned.steps().size == 1
+  expect planned.batch_indexes(1) == [1] and planned.batch_indexes(Int.max_value() - 1) == []
+}
+
 test "the padding may be too large for an Int" {
   top = Int.max_value()
   planned = plan([0, top, 0, 0], Settings { budget: top, max_classes: 1 })
@@ -46,6 +58,12 @@ test "the padding may be too large for an Int" {
 test "bad input is refused" {
   expect plan([1], Settings { budget: each(0, -1), max_classes: 1 }) fails :budget_below_one
   expect plan([1], Settings { budget: 1, max_classes: each(0, -1) }) fails :max_classes_below_one
+  expect plan([1], Settings {
+    budget: 1,
+    max_classes: 1,
+    workers: each(0, -1),
+  }) fails :workers_below_one
+
   expect plan([1, -1, -2], Settings { budget: 1, max_classes: 1 }) fails :negative_length(1)
   expect "{Problem.negative_length(1)}" == "the item at position 1 has a negative length"
 }
@@ -76,17 +94,43 @@ fn expect_rules(lengths: [Int], settings: Settings) {
   }
 
   expect times_seen.all(times => times == 1)
+  expect_even_deal(planned)
+}
+
+fn expect_even_deal(planned: Plan) {
+  steps = planned.steps()
+  expect steps.flat_map(step => step.list()) == planned.batches
+  expect planned.batches.is_sorted_by(batch => -batch.cost())
+
+  // Any workers after these have no batches, like the last of these.
+  loads = List.filled_by(min(planned.workers, planned.batches.size + 1), worker => {
+    own = planned.batch_indexes(worker).map(index => planned.batches[index])
+    expect own == steps.filter(step => worker < step.size).map(step => step[worker])
+    own.sum(batch => i128(batch.cost()))
+  })
+
+  costliest = planned.batches.map(batch => batch.cost()).max() else 0
+  expect loads.all(load => loads.all(other => load - other <= costliest))
 }
 
 type Length = Int where it >= 0
 type Positive = Int where it >= 1
 
-test "any plan keeps the rules" (lengths: List<Length>, budget: Positive, max_classes: Positive) {
-  expect_rules(lengths, Settings { budget, max_classes })
+test "any plan keeps the rules" (
+  lengths: List<Length>,
+  budget: Positive,
+  max_classes: Positive,
+  workers: Positive,
+) {
+  expect_rules(lengths, Settings { budget, max_classes, workers })
 }
 
 test "plans with many batches keep the rules" {
   var rng = random.new(each(0..200))
   lengths = List.filled_by(rng.below(150), _ => rng.below(rng.between(1, 60)))
-  expect_rules(lengths, Settings { budget: rng.between(1, 200), max_classes: rng.between(1, 8) })
+  expect_rules(lengths, Settings {
+    budget: rng.between(1, 200),
+    max_classes: rng.between(1, 8),
+    workers: rng.between(1, 9),
+  })
 }
