@@ -62,7 +62,7 @@ pub fn plan(lengths: [Int], settings: Settings) -> Plan fails Problem {
 
   padded_lengths = classes.choose(fitting.map(position => lengths[position]), settings.max_classes)
   groups = filling.group(lengths, fitting, padded_lengths)
-  var batches = groups.flat_map(class => class.split(class.fewest_batches(budget)))
+  var batches = filling.split_all(groups, filling.batch_counts(groups, budget, settings.workers))
 
   // A step lasts as long as its costliest batch, so this order gives the least total time.
   batches.sort_by_int(batch => -batch.cost())

@@ -43,6 +43,22 @@ test "batches of like cost run together" {
   expect planned.batch_indexes(0) == [0, 2] and planned.batch_indexes(1) == [1, 3]
 }
 
+test "one batch's worth of items is shared among the workers" {
+  planned = plan(List.filled(10, 1), Settings { budget: 100, max_classes: 1, workers: 4 })
+  expect planned.batches.map(batch => batch.cost()) == [3, 3, 2, 2]
+}
+
+test "the costliest batches are the ones that are split for idle workers" {
+  lengths = List.filled(6, 1) + List.filled(3, 5)
+  planned = plan(lengths, Settings { budget: 100, max_classes: 2, workers: 4 })
+  expect planned.batches.map(batch => batch.cost()) == [6, 5, 5, 5]
+}
+
+test "a worker is idle if no batch can be split" {
+  planned = plan([5, 5, 5], Settings { budget: 9, max_classes: 1, workers: 2 })
+  expect planned.steps().map(step => step.size) == [2, 1]
+}
+
 test "there may be far more workers than items" {
   planned = plan([1, 2], Settings { budget: 10, max_classes: 2, workers: Int.max_value() })
   expect planned.steps().size == 1
@@ -95,12 +111,31 @@ fn expect_rules(lengths: [Int], settings: Settings) {
 
   expect times_seen.all(times => times == 1)
   expect_even_deal(planned)
+  expect planned.steps().size == fewest_batches(planned, settings.budget).ceil_div(settings.workers)
+}
+
+// How many batches it takes to hold the same classes, if each is filled to the budget.
+fn fewest_batches(planned: Plan, budget: Int) -> Int {
+  var count = 0
+  for padded_length in planned.padded_lengths {
+    var room = -1
+    for batch in planned.batches.filter(batch => batch.padded_length == padded_length) {
+      for _ in batch.positions {
+        if room < padded_length { (count, room) = (count + 1, budget) }
+        room -= padded_length
+      }
+    }
+  }
+
+  count
 }
 
 fn expect_even_deal(planned: Plan) {
   steps = planned.steps()
   expect steps.flat_map(step => step.list()) == planned.batches
   expect planned.batches.is_sorted_by(batch => -batch.cost())
+  expect steps.all(step => step.size == planned.workers)
+    or planned.batches.all(batch => batch.positions.size == 1)
 
   // Any workers after these have no batches, like the last of these.
   loads = List.filled_by(min(planned.workers, planned.batches.size + 1), worker => {
