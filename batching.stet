@@ -34,6 +34,8 @@ Problem is Shown {
 }
 
 pub type Plan {
+  // How many lengths the plan was given, including the oversized ones.
+  pub readonly item_count: Size,
   // The lengths that were chosen, in rising order.
   pub readonly padded_lengths: List<Int>,
   // The batches from the costliest down. They're dealt like cards, so batch i goes to worker
@@ -67,7 +69,14 @@ pub fn plan(lengths: [Int], settings: Settings) -> Plan fails Problem {
   // A step lasts as long as its costliest batch, so this order gives the least total time.
   batches.sort_by_int(batch => -batch.cost())
   padding = padding_of(batches, lengths)
-  Plan { padded_lengths, batches, workers: settings.workers, oversized, padding }
+  Plan {
+    item_count: lengths.size,
+    padded_lengths,
+    batches,
+    workers: settings.workers,
+    oversized,
+    padding,
+  }
 }
 
 fn padding_of(batches: [Batch], lengths: [Int]) -> i128 {
@@ -93,4 +102,55 @@ pub fn Plan.batch_indexes(self, worker: Int) -> List<Size> {
   var indexes = List<Size>()
   for index in worker..@batches.size by @workers { indexes.push(index) }
   indexes
+}
+
+// Says how the results that were given to `restore` differ in number from the plan.
+pub type Mismatch = batch_count(Counts) | batch_size(Size, Counts) | oversized_count(Counts)
+
+pub data Counts { expected: Size, found: Size }
+
+Mismatch is Shown {
+  fn text(self) -> Text {
+    (what, counts) = match self {
+      :batch_count(counts) => ("lists of results, one for each batch", counts)
+      :batch_size(index, counts) => ("results for batch {index}", counts)
+      :oversized_count(counts) => ("results for oversized items", counts)
+    }
+
+    "wrong number of {what}: expected {counts.expected}, found {counts.found}"
+  }
+}
+
+// Puts results back in the order of the items that they came from. results[i] has one for each of
+// batches[i].positions, and oversized_results has one for each of `oversized`. If you skipped the
+// oversized items, give a placeholder for each, such as none.
+pub fn Plan.restore<T: Owned>(
+  self,
+  take results: List<List<T>>,
+  take oversized_results: List<T> = [],
+) -> List<T> fails Mismatch {
+  if results.size != @batches.size {
+    fail :batch_count(Counts { expected: @batches.size, found: results.size })
+  }
+
+  for index, batch in @batches {
+    counts = Counts { expected: batch.positions.size, found: results[index].size }
+    if counts.found != counts.expected { fail :batch_size(index, counts) }
+  }
+
+  if oversized_results.size != @oversized.size {
+    fail :oversized_count(Counts { expected: @oversized.size, found: oversized_results.size })
+  }
+
+  var slots: List<T?> = List.filled_by(@item_count, _ => none)
+  for index, values in take results { place(edit slots, @batches[index].positions, values) }
+  place(edit slots, @oversized, oversized_results)
+
+  var restored = List<T>()
+  for slot in take slots { restored.push(slot else panic("a plan has every position")) }
+  restored
+}
+
+fn place<T: Owned>(edit slots: [T?], positions: [Size], take values: List<T>) {
+  for at, value in take values { slots[positions[at]] = value }
 }

@@ -84,6 +84,42 @@ test "bad input is refused" {
   expect "{Problem.negative_length(1)}" == "the item at position 1 has a negative length"
 }
 
+// The batches are at positions [0, 3] and [2], and position 1 is oversized.
+fn plan_of_four() -> Plan { plan([5, 99, 1, 5], Settings { budget: 10, max_classes: 2 }) }
+
+test "results go back to their items' positions" {
+  expect plan_of_four().restore<Text>([["a", "d"], ["c"]], ["b"]) == ["a", "b", "c", "d"]
+}
+
+test "skipped items can be restored as none" {
+  expect plan_of_four().restore<Int?>([[1, 4], [3]], [none]) == [1, none, 3, 4]
+}
+
+unique type Receipt { number: Int }
+
+test "results that can't be copied are moved" {
+  planned = plan([1, 2], Settings { budget: 2, max_classes: 2 })
+  restored = planned.restore<Receipt>([[Receipt { number: 2 }], [Receipt { number: 1 }]])
+  expect restored.map(receipt => receipt.number) == [1, 2]
+}
+
+test "results that don't match the plan are refused" {
+  planned = plan_of_four()
+  expect planned.restore<Int>([[1, 4]], [2]) fails :batch_count(Counts { expected: 2, found: 1 })
+  expect planned.restore<Int>([[1], [4, 3]], [2]) fails :batch_size(0, Counts {
+    expected: 2,
+    found: 1,
+  })
+
+  expect planned.restore<Int>([[1, 4], [3]]) fails :oversized_count(Counts {
+    expected: 1,
+    found: 0,
+  })
+
+  expect "{Mismatch.batch_size(7, Counts { expected: 2, found: 1 })}"
+    == "wrong number of results for batch 7: expected 2, found 1"
+}
+
 // Checks a plan against the rules in NOTES.md. classes.tests checks that the padding is the least.
 fn expect_rules(lengths: [Int], settings: Settings) {
   planned = plan(lengths, settings)
@@ -110,6 +146,11 @@ fn expect_rules(lengths: [Int], settings: Settings) {
   }
 
   expect times_seen.all(times => times == 1)
+
+  names = List.filled_by(lengths.size, position => "item {position}")
+  results = planned.batches.map(batch => batch.positions.map(position => names[position]))
+  expect planned.restore(results, planned.oversized.map(position => names[position])) == names
+
   expect_even_deal(planned)
   expect planned.steps().size == fewest_batches(planned, settings.budget).ceil_div(settings.workers)
 }
