@@ -1,0 +1,57 @@
+// Plans a million items of several kinds, checks that they come back in order, and prints the
+// times.
+import batching { Settings }
+import random
+
+const item_count = 1_000_000
+
+fn check(name: Str, lengths: [Int], settings: Settings) {
+  start = Clock.monotonic()
+  plan = batching.plan(lengths, settings)
+  elapsed = Clock.monotonic() - start
+
+  if plan.padded_lengths.size != settings.max_classes { panic("a class wasn't used") }
+  if plan.batches.size % settings.workers != 0 { panic("a worker is idle") }
+  if plan.batches.any(batch => batch.cost() > settings.budget) { panic("a batch is over budget") }
+
+  restored = plan.restore(plan.batches.map(batch => batch.positions), plan.oversized)
+  if restored != List.filled_by(lengths.size, position => Size(position)) {
+    panic("the order was lost")
+  }
+
+  var busy: i128 = 0, total: i128 = 0
+  for step in plan.steps() {
+    busy += step.sum(batch => i128(batch.cost()))
+    total += i128(step[0].cost()) * settings.workers
+  }
+
+  waiting = (100.0 * F64(total - busy) / F64(total)).to_fixed(3)
+  Console.print(
+    "{name}: {elapsed.ms()} ms, {(100.0 * plan.waste()).to_fixed(2)}% padding, {waiting}% waiting"
+  )
+}
+
+fn main() {
+  var rng = random.new(1)
+
+  // Clips of around 7 seconds with a long tail, counted in samples at 16 kHz.
+  clips = List.filled_by(
+    item_count,
+    _ => (112_000.0 * (0.7 * rng.normal()).exp()).to_int() else panic("a clip's length is finite"),
+  )
+  check("clips, 30 classes", clips, Settings { budget: 3_200_000, max_classes: 30, workers: 8 })
+  check("clips, 10,000 classes", clips, Settings {
+    budget: 3_200_000,
+    max_classes: 10_000,
+    workers: 512,
+  })
+
+  tokens = List.filled_by(item_count, _ => rng.between(1, 2048))
+  check("tokens", tokens, Settings { budget: 65_536, max_classes: 16, workers: 64 })
+
+  // These are the slow cases: every length is different, and the penalties tie or are huge.
+  spaced = List.filled_by(item_count, position => position)
+  check("evenly spaced", spaced, Settings { budget: 1 << 30, max_classes: 400_001, workers: 8 })
+  huge = List.filled_by(item_count, position => position << 43)
+  check("huge", huge, Settings { budget: Int.max_value(), max_classes: 400_001, workers: 1 })
+}
