@@ -3,6 +3,7 @@
 pub module
 
 import ./classes
+import ./dealing
 import ./filling
 
 pub type Batch = filling.Batch
@@ -63,11 +64,7 @@ pub fn plan(lengths: [Int], settings: Settings) -> Plan fails Problem {
   }
 
   padded_lengths = classes.choose(fitting.map(position => lengths[position]), settings.max_classes)
-  groups = filling.group(lengths, fitting, padded_lengths)
-  var batches = filling.split_all(groups, filling.batch_counts(groups, budget, settings.workers))
-
-  // A step lasts as long as its costliest batch, so this order gives the least total time.
-  batches.sort_by_int(batch => -batch.cost())
+  batches = dealing.deal(filling.fill(lengths, fitting, padded_lengths, budget), settings.workers)
   padding = padding_of(batches, lengths)
   Plan {
     item_count: lengths.size,

@@ -10,12 +10,16 @@ pub data Batch {
 // The number of items times their padded length.
 pub fn Batch.cost(self) -> Int { @positions.size * @padded_length }
 
-// All the items that share a padded length.
-pub data Class { padded_length: Int, positions: List<Size> }
+// Puts each item at one of `positions` in the shortest class that holds it, and splits each class
+// into the fewest batches that keep to the budget.
+pub fn fill(lengths: [Int], positions: [Size], padded_lengths: [Int], budget: Int) -> List<Batch> {
+  classes = group(lengths, positions, padded_lengths)
+  split_all(classes, classes.map(class => fewest_parts(class, budget)))
+}
 
-// Puts each item at one of `positions` in the shortest class that holds it.
-pub fn group(lengths: [Int], positions: [Size], padded_lengths: [Int]) -> List<Class> {
-  var classes = padded_lengths.map(padded_length => Class { padded_length, positions: [] })
+// Makes one batch for each class, however large.
+fn group(lengths: [Int], positions: [Size], padded_lengths: [Int]) -> List<Batch> {
+  var classes = padded_lengths.map(padded_length => Batch { padded_length, positions: [] })
   for position in positions {
     index = padded_lengths.partition_point(padded_length => padded_length < lengths[position])
     classes[index].positions.push(position)
@@ -24,60 +28,29 @@ pub fn group(lengths: [Int], positions: [Size], padded_lengths: [Int]) -> List<C
   classes
 }
 
-// Returns how many batches to split each class into. That's the fewest that keep to the budget, and
-// then enough more to give every worker a batch in the last step, as far as the items allow. The
-// extra ones add no step and no padding, and they go to the classes with the costliest batches.
-pub fn batch_counts(classes: [Class], budget: Int, workers: Int) -> List<Size> {
-  var counts = classes.map(class => class.fewest_batches(budget))
-  var candidates = Heap<Candidate>()
-  for index, class in classes { offer(edit candidates, index, class, counts[index]) }
-
-  idle_workers = (-counts.sum()).floor_mod(workers)
-  for _ in 0..idle_workers {
-    Candidate { index, .. } = candidates.pop(is_costlier) else break
-    counts[index] += 1
-    offer(edit candidates, index, classes[index], counts[index])
-  }
-
-  counts
-}
-
-// A class that can be split further, and the cost of its largest batch.
-type Candidate { index: Size, cost: Int }
-
-fn offer(edit candidates: Heap<Candidate>, index: Size, class: Class, batch_count: Size) {
-  if batch_count < class.positions.size {
-    cost = class.positions.size.ceil_div(batch_count) * class.padded_length
-    candidates.push(Candidate { index, cost }, is_costlier)
-  }
-}
-
-// Ties go to the longer class, so that the plan doesn't depend on how the heap breaks them.
-fn is_costlier(a: Candidate, b: Candidate) -> Bool { (a.cost, a.index) > (b.cost, b.index) }
-
-// The fewest batches that hold the class within the budget.
-fn Class.fewest_batches(self, budget: Int) -> Size {
+fn fewest_parts(class: Batch, budget: Int) -> Size {
   // Items of length 0 cost nothing, so any number of them fit in one batch.
-  if @padded_length == 0 { return min(@positions.size, 1) }
-  @positions.size.ceil_div(budget / @padded_length)
+  if class.padded_length == 0 { return min(class.positions.size, 1) }
+  class.positions.size.ceil_div(budget / class.padded_length)
 }
 
-// Splits each class into its number of batches.
-pub fn split_all(classes: [Class], batch_counts: [Size]) -> List<Batch> {
-  var batches = List<Batch>()
-  for index, class in classes { batches.append(class.split(batch_counts[index])) }
-  batches
+// Splits each batch into its number of parts.
+pub fn split_all(batches: [Batch], part_counts: [Size]) -> List<Batch> {
+  var parts = List<Batch>()
+  for index, batch in batches { parts.append(split(batch, part_counts[index])) }
+  parts
 }
 
-// Splits the class into batches whose sizes differ by at most one. Filling each to the budget would
-// leave a small last batch, whose worker would have to wait for the others.
-fn Class.split(self, batch_count: Size) -> List<Batch> {
-  var batches = List<Batch>(), start: Size = 0
-  for done in 0..batch_count {
-    end = start + (@positions.size - start).ceil_div(batch_count - done)
-    batches.push(Batch { padded_length: @padded_length, positions: copy @positions[start..end] })
+// Splits a batch into parts whose sizes differ by at most one. Filling each to the budget would
+// leave a small last one, whose worker would have to wait for the others.
+fn split(batch: Batch, part_count: Size) -> List<Batch> {
+  var parts = List<Batch>(), start: Size = 0
+  for done in 0..part_count {
+    end = start + (batch.positions.size - start).ceil_div(part_count - done)
+    positions = copy batch.positions[start..end]
+    parts.push(Batch { padded_length: batch.padded_length, positions })
     start = end
   }
 
-  batches
+  parts
 }
