@@ -6,11 +6,19 @@
 // each one, which takes a single pass to solve. A binary search then finds the penalty at which the
 // cheapest choice has the allowed number of classes.
 
-import ./envelope { Envelope, Line }
+part proofs/classes
+
+import ./envelope { Envelope, Line, height }
+import ./padding { holds_all, is_least, is_rising, padded, padded_size, padding_with }
 
 // The distinct lengths in rising order. Cut i lies just before lengths[i], and the last cut is
 // after them all.
 type Histogram { lengths: List<Int>, items_before: List<Size> }
+  claim is_rising(@lengths) and every length in @lengths { length >= 0 }
+  claim @items_before.size == @lengths.size + 1 and @items_before[0] == 0
+  claim every later in 0..@items_before.size {
+    every earlier in 0..later { @items_before[earlier] < @items_before[later] }
+  }
 
 // For each cut, the lowest cost of the items before it, and the fewest classes that achieve that. A
 // cost is the items' padded size, plus the penalty for each class.
@@ -19,18 +27,85 @@ type Prefixes { penalty: i128, costs: List<i128>, class_counts: List<Size> }
 // Returns at most `limit` padded lengths, in rising order.
 pub fn choose(lengths: [Int], limit: Int) -> List<Int> {
   require limit >= 1
+  proved require every length in lengths { length >= 0 }
+  claim result.size <= limit and is_rising(result) and holds_all(result, lengths)
+  claim every chosen in result { lengths.has(chosen) }
+  claim is_least(padding_with(result, lengths), lengths, limit)
 
   sorted = lengths.sorted()
   histogram = Histogram.of_sorted(sorted)
-  if histogram.lengths.size <= limit { return histogram.lengths }
+  prove every choice: List<Int> { padded_size(choice, sorted) == padded_size(choice, lengths) }
+  if histogram.lengths.size <= limit {
+    prove every length in lengths { padded(histogram.lengths, length) == length }
+    prove padding_with(histogram.lengths, lengths) == 0
+    prove every choice: List<Int> { padding_with(choice, lengths) >= 0 }
+    return histogram.lengths
+  }
 
   prefixes = histogram.cheapest_prefixes(histogram.penalty_for(limit))
-  histogram.trace_back(prefixes, limit)
+  chosen = histogram.trace_back(prefixes, limit)
+
+  // No choice within the limit can go below this floor, so one that meets it is the best. That the
+  // search always meets it isn't proved.
+  floor = prefixes.costs[histogram.lengths.size] - prefixes.penalty * limit
+  if chosen.size > limit or measure(chosen, sorted) > floor {
+    panic("the search missed the least padding")
+  }
+
+  prove every choice: List<Int> {
+    if choice.size <= limit and holds_all(choice, lengths) { floor <= padded_size(choice, sorted) }
+  } by {
+    none_is_below_floor(histogram, sorted, prefixes, choice)
+  }
+
+  chosen
+}
+
+// Adds up the items' padded lengths.
+fn measure(chosen: [Int], sorted: [Int]) -> i128 {
+  claim holds_all(chosen, sorted) and result >= padded_size(chosen, sorted)
+
+  var total: i128 = 0, class: Size = 0
+  for at, length in sorted {
+    invariant holds_all(chosen, sorted[..at]) and total >= padded_size(chosen, sorted[..at])
+
+    while chosen[class] < length { class += 1 }
+    total += chosen[class]
+  }
+
+  total
 }
 
 fn Histogram.of_sorted(sorted: [Int]) -> Histogram {
+  proved require sorted.is_sorted() and every length in sorted { length >= 0 }
+  claim describes(result, sorted)
+  claim every length in sorted { result.lengths.has(length) }
+  claim every length in result.lengths { sorted.has(length) }
+
   var lengths = List<Int>(), items_before: List<Size> = [0]
   for at, length in sorted {
+    spec start = items_before[lengths.size]
+
+    invariant items_before.size == lengths.size + 1 and items_before[0] == 0 and start <= at
+    invariant is_rising(lengths) and every seen in lengths { sorted.has(seen) }
+    invariant every later in 0..items_before.size {
+      every earlier in 0..later { items_before[earlier] < items_before[later] }
+    }
+
+    invariant every cut in 0..lengths.size {
+      every item in items_before[cut]..items_before[cut + 1] {
+        item < sorted.size and sorted[item] == lengths[cut]
+      }
+    }
+
+    invariant every item in 0..start { lengths.has(sorted[item]) }
+    invariant if at == sorted.size {
+      start == at
+    } else {
+      (every item in start..at { sorted[item] == sorted[at] })
+        and every seen in lengths { seen < sorted[at] }
+    }
+
     if at + 1 == sorted.size or sorted[at + 1] != length {
       lengths.push(length)
       items_before.push(at + 1)
@@ -46,6 +121,8 @@ fn Histogram.class_size(self, from: Size, to: Size) -> i128 {
 }
 
 fn Histogram.cheapest_prefixes(self, penalty: i128) -> Prefixes {
+  claim result.penalty == penalty and has_no_shortcut(self, result.costs, penalty, @lengths.size)
+
   var costs: List<i128> = [0], class_counts: List<Size> = [0]
 
   // Each cut is a line. Its height at a length is the cost of starting a class of that length
@@ -53,8 +130,22 @@ fn Histogram.cheapest_prefixes(self, penalty: i128) -> Prefixes {
   // classes.
   var cuts = Envelope.new(Line { intercept: 0, descent: 0 })
   for at, length in @lengths {
+    invariant has_no_shortcut(self, costs, penalty, at)
+    invariant cuts.reached == if at == 0 { 0 } else { @lengths[at - 1] }
+    invariant cuts.lines.size == at + 1 and every cut in 0..=at {
+      cuts.lines[cut].intercept == costs[cut] and cuts.lines[cut].descent == @items_before[cut]
+    }
+
     from = cuts.lowest_at(length)
     cost = costs[from] + @class_size(from, at + 1) + penalty
+    prove every cut in 0..=at {
+      height(cuts.lines[from], length) <= height(cuts.lines[cut], length)
+    }
+
+    prove every cut in 0..=at {
+      cost <= costs[cut] + size_between(self, cut, at + 1) + penalty
+    }
+
     costs.push(cost)
     class_counts.push(class_counts[from] + 1)
     cuts.add(Line { intercept: cost, descent: @items_before[at + 1] })
@@ -66,6 +157,9 @@ fn Histogram.cheapest_prefixes(self, penalty: i128) -> Prefixes {
 // Returns a penalty at which one of the cheapest choices has exactly `limit` classes. There is one,
 // since each added class saves a whole number, and no more than the class before it did.
 fn Histogram.penalty_for(self, limit: Int) -> i128 {
+  require limit >= 1
+  claim result >= 0
+
   end = @lengths.size
 
   // For the same reason, the class after the last one allowed can't save as much as `enough`.
@@ -84,8 +178,15 @@ fn Histogram.penalty_for(self, limit: Int) -> i128 {
 // with fewer or more. Going back from the end, it takes each time the nearest cut that keeps the
 // cost lowest and doesn't need more classes than are left.
 fn Histogram.trace_back(self, prefixes: Prefixes, limit: Int) -> List<Int> {
+  claim is_rising(result) and every length in result { @lengths.has(length) }
+
   var chosen = List<Int>(), to = @lengths.size
   for from in reverse 0..@lengths.size {
+    invariant from <= to <= @lengths.size and is_rising(chosen.reversed())
+    invariant every length in chosen {
+      @lengths.has(length) and to < @lengths.size and length >= @lengths[to]
+    }
+
     cost = prefixes.costs[from] + @class_size(from, to) + prefixes.penalty
     if cost == prefixes.costs[to] and prefixes.class_counts[from] < limit - chosen.size {
       chosen.push(@lengths[to - 1])

@@ -16,7 +16,7 @@ test "lengths whose sum is too large for an Int" {
 }
 
 // The padding that a choice needs, or none if an item is longer than all of its lengths.
-fn padding_with(chosen: [Int], lengths: [Int]) -> i128? {
+fn plain_padding(chosen: [Int], lengths: [Int]) -> i128? {
   var padding: i128 = 0
   for length in lengths {
     padding += (try chosen.filter(each => each >= length).min()) - length
@@ -29,7 +29,7 @@ fn expect_least_padding(lengths: [Int], limit: Int, least: i128?) {
   chosen = choose(lengths, limit)
   expect chosen.size == min(limit, Set.of(lengths).size)
   expect chosen.is_sorted() and Set.of(chosen).size == chosen.size
-  expect padding_with(chosen, lengths) == least
+  expect plain_padding(chosen, lengths) == least
 }
 
 test "no choice at all beats it, for up to two items of each length below 6" {
@@ -44,7 +44,7 @@ test "no choice at all beats it, for up to two items of each length below 6" {
       expect_least_padding(
         lengths,
         limit,
-        allowed.filter_map(choice => padding_with(choice, lengths)).min(),
+        allowed.filter_map(choice => plain_padding(choice, lengths)).min(),
       )
     }
   }

@@ -1,0 +1,124 @@
+// Shows that the costs from one pass put a floor under the padded size of every choice.
+
+part of classes
+
+// Whether the items between each two neighboring cuts have the histogram's length.
+spec fn describes(histogram: Histogram, sorted: [Int]) -> Bool {
+  histogram.items_before[histogram.lengths.size] == sorted.size
+    and every cut in 0..histogram.lengths.size {
+      every at in histogram.items_before[cut]..histogram.items_before[cut + 1] {
+        at < sorted.size and sorted[at] == histogram.lengths[cut]
+      }
+    }
+}
+
+// Whether no class is cheaper than the difference between the costs at its ends, up to cut `last`.
+spec fn has_no_shortcut(histogram: Histogram, costs: [i128], penalty: Int, last: Int) -> Bool {
+  0 <= last <= histogram.lengths.size
+    and costs.size == last + 1
+    and costs[0] == 0
+    and every to in 1..=last {
+      every from in 0..to {
+        costs[to] <= costs[from] + size_between(histogram, from, to) + penalty
+      }
+    }
+}
+
+spec fn size_between(histogram: Histogram, from: Int, to: Int) -> Int {
+  require 0 <= from < to <= histogram.lengths.size
+
+  (histogram.items_before[to] - histogram.items_before[from]) * histogram.lengths[to - 1]
+}
+
+spec fn size_before(histogram: Histogram, sorted: [Int], choice: [Int], cut: Int) -> Int {
+  require 0 <= cut <= histogram.lengths.size, histogram.items_before[cut] <= sorted.size
+
+  padded_size(choice, sorted[..histogram.items_before[cut]])
+}
+
+proof fn none_is_below_floor(
+  histogram: Histogram,
+  sorted: [Int],
+  prefixes: Prefixes,
+  choice: [Int],
+) {
+  require describes(histogram, sorted), holds_all(choice, sorted), histogram.lengths.size > 0
+  require has_no_shortcut(histogram, prefixes.costs, prefixes.penalty, histogram.lengths.size)
+  require prefixes.penalty >= 0
+  claim prefixes.costs[histogram.lengths.size]
+    <= padded_size(choice, sorted) + prefixes.penalty * choice.size
+
+  end = histogram.lengths.size
+  one_length(histogram, sorted, choice, end - 1)
+  class_is_above_floor(histogram, sorted, prefixes, choice, end - 1, end)
+  count_range(choice, chosen => chosen <= padded(choice, histogram.lengths[end - 1]))
+}
+
+// The items from cut `from` to cut `to` are all padded to one length. The induction moves `from`
+// back to where that class starts, and then goes on with the class before it.
+proof fn class_is_above_floor(
+  histogram: Histogram,
+  sorted: [Int],
+  prefixes: Prefixes,
+  choice: [Int],
+  from: Int,
+  to: Int,
+) {
+  require describes(histogram, sorted), holds_all(choice, sorted), prefixes.penalty >= 0
+  require has_no_shortcut(histogram, prefixes.costs, prefixes.penalty, histogram.lengths.size)
+  require 0 <= from < to <= histogram.lengths.size
+
+  spec length = padded(choice, histogram.lengths[to - 1])
+  spec item_count = histogram.items_before[to] - histogram.items_before[from]
+
+  require size_before(histogram, sorted, choice, to)
+    == size_before(histogram, sorted, choice, from) + item_count * length
+  require padded(choice, histogram.lengths[from]) == length
+
+  claim prefixes.costs[to]
+    <= size_before(histogram, sorted, choice, to)
+      + prefixes.penalty * choice.count(chosen => chosen <= length)
+
+  decreases from
+
+  one_length(histogram, sorted, choice, from)
+  prove size_between(histogram, from, to) <= item_count * length
+  prove prefixes.costs[to] <= prefixes.costs[from] + item_count * length + prefixes.penalty
+  if from == 0 {
+    one_more_class(choice, length - 1, length, prefixes.penalty)
+    return
+  }
+
+  one_length(histogram, sorted, choice, from - 1)
+  shorter = padded(choice, histogram.lengths[from - 1])
+  if shorter == length {
+    class_is_above_floor(histogram, sorted, prefixes, choice, from - 1, to)
+  } else {
+    class_is_above_floor(histogram, sorted, prefixes, choice, from - 1, from)
+    one_more_class(choice, shorter, length, prefixes.penalty)
+  }
+}
+
+proof fn one_more_class(choice: [Int], shorter: Int, length: Int, penalty: Int) {
+  require shorter < length, choice.has(length), penalty >= 0
+  claim penalty * choice.count(chosen => chosen <= shorter) + penalty
+    <= penalty * choice.count(chosen => chosen <= length)
+
+  prove choice.count(chosen => chosen <= shorter) < choice.count(chosen => chosen <= length)
+}
+
+// The items just after a cut all have the same length, so they're padded alike.
+proof fn one_length(histogram: Histogram, sorted: [Int], choice: [Int], cut: Int) {
+  require describes(histogram, sorted), holds_all(choice, sorted), 0 <= cut < histogram.lengths.size
+
+  spec start = histogram.items_before[cut]
+  spec end = histogram.items_before[cut + 1]
+  spec length = padded(choice, histogram.lengths[cut])
+  claim choice.has(length)
+  claim size_before(histogram, sorted, choice, cut + 1)
+    == size_before(histogram, sorted, choice, cut) + (end - start) * length
+
+  prove sorted[start] == histogram.lengths[cut]
+  prove every item in sorted[start..end] { padded(choice, item) == length }
+  prove padded_size(choice, sorted[start..end]) == (end - start) * length
+}
