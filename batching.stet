@@ -2,9 +2,12 @@
 
 pub module
 
+part proofs/batching
+
 import ./classes
-import ./dealing
-import ./filling
+import ./dealing { is_costliest_first }
+import ./filling { fits, is_padded_right, times_in }
+import ./padding { is_least, is_rising, padded, padded_size, padding_with }
 
 pub type Batch = filling.Batch
 
@@ -49,22 +52,80 @@ pub type Plan {
   // The padding of all the batches, in the same unit as the lengths.
   pub readonly padding: i128,
 }
+  // Each item is in exactly one place, and there are no others.
+  claim every position: Size {
+    times_in(@batches, position) + @oversized.count_of(position) == Int(position < @item_count)
+  }
 
 // Plans the batches for items with these lengths. The same arguments always give the same plan.
 pub fn plan(lengths: [Int], settings: Settings) -> Plan fails Problem {
+  // Only bad input is refused.
+  claim fails
+    == (settings.budget < 1
+      or settings.max_classes < 1
+      or settings.workers < 1
+      or lengths.any(length => length < 0))
+  claim if succeeds {
+    result.item_count == lengths.size and result.workers == settings.workers
+  }
+
+  // No batch is empty or over the budget, and no item is cut short.
+  claim if succeeds {
+    every batch in result.batches {
+      batch.positions.size > 0
+        and batch.positions.size * batch.padded_length <= settings.budget
+        and result.padded_lengths.has(batch.padded_length)
+        and every position in batch.positions { lengths[position] <= batch.padded_length }
+    }
+  }
+
+  // The oversized items are exactly those that are longer than the budget.
+  claim if succeeds {
+    every position, length in lengths {
+      result.oversized.has(position) == (length > settings.budget)
+    }
+  }
+
+  // The reported padding is the batches' own, and no allowed choice of lengths needs less.
+  claim if succeeds { result.padded_lengths.size <= settings.max_classes }
+  claim if succeeds { result.padding == padding_in(result.batches, lengths) }
+  claim if succeeds {
+    is_least(
+      result.padding,
+      lengths.filter(length => length <= settings.budget),
+      settings.max_classes,
+    )
+  }
+
+  // The batches go from the costliest down, and every worker gets as many, unless none can be
+  // split.
+  claim if succeeds { is_costliest_first(result.batches) }
+  claim if succeeds {
+    result.batches.size % settings.workers == 0
+      or every batch in result.batches { batch.positions.size == 1 }
+  }
+
   budget = settings.budget
   if budget < 1 { fail :budget_below_one }
   if settings.max_classes < 1 { fail :max_classes_below_one }
   if settings.workers < 1 { fail :workers_below_one }
   if lengths.find_where(length => length < 0) is some(position) { fail :negative_length(position) }
 
-  var fitting = List<Size>(), oversized = List<Size>()
-  for position, length in lengths {
-    if length <= budget { fitting.push(position) } else { oversized.push(position) }
+  (fitting, oversized) = separate(lengths, budget)
+  fitting_lengths = fitting.map(position => lengths[position])
+  padded_lengths = classes.choose(fitting_lengths, settings.max_classes)
+  filled = filling.fill(lengths, fitting, padded_lengths, budget)
+  batches = dealing.deal(filled, settings.workers)
+  prove every batch in batches {
+    fits(batch, budget) and is_padded_right(batch, lengths, padded_lengths)
   }
 
-  padded_lengths = classes.choose(fitting.map(position => lengths[position]), settings.max_classes)
-  batches = dealing.deal(filling.fill(lengths, fitting, padded_lengths, budget), settings.workers)
+  prove every batch in batches { padded_lengths.has(batch.padded_length) } by {
+    prove times_in(batches, batch.positions[0]) > 0
+    prove fitting_lengths.has(lengths[batch.positions[0]])
+  }
+
+  proof padding_adds_up(batches, lengths, fitting, padded_lengths)
   padding = padding_of(batches, lengths)
   Plan {
     item_count: lengths.size,
@@ -76,7 +137,28 @@ pub fn plan(lengths: [Int], settings: Settings) -> Plan fails Problem {
   }
 }
 
+// Returns the positions of the items that are within the budget, and those of the rest.
+fn separate(lengths: [Int], budget: Int) -> (List<Size>, List<Size>) {
+  claim every position: Size {
+    result.0.count_of(position) == Int(position < lengths.size and lengths[position] <= budget)
+      and result.1.count_of(position) == Int(position < lengths.size and lengths[position] > budget)
+  }
+
+  claim every position in result.0 { position < lengths.size and lengths[position] <= budget }
+  claim result.0.map(position => lengths[position]) == lengths.filter(length => length <= budget)
+
+  var fitting = List<Size>(), oversized = List<Size>()
+  for position, length in lengths {
+    if length <= budget { fitting.push(position) } else { oversized.push(position) }
+  }
+
+  (fitting, oversized)
+}
+
 fn padding_of(batches: [Batch], lengths: [Int]) -> i128 {
+  proved require are_within(batches, lengths.size)
+  claim result == padding_in(batches, lengths)
+
   batches.sum(
     batch => batch.positions.sum(position => i128(batch.padded_length - lengths[position]))
   )
@@ -126,6 +208,18 @@ pub fn Plan.restore<T: Owned>(
   take results: List<List<T>>,
   take oversized_results: List<T> = [],
 ) -> List<T> fails Mismatch {
+  claim succeeds
+    == (old results.size == @batches.size
+      and (every index, batch in @batches { (old results)[index].size == batch.positions.size })
+      and old oversized_results.size == @oversized.size)
+
+  // Each result ends up at its own item's position.
+  claim if succeeds {
+    result.size == @item_count
+      and (every index, batch in @batches { are_at(result, batch.positions, (old results)[index]) })
+      and are_at(result, @oversized, old oversized_results)
+  }
+
   if results.size != @batches.size {
     fail :batch_count(Counts { expected: @batches.size, found: results.size })
   }
@@ -140,14 +234,53 @@ pub fn Plan.restore<T: Owned>(
   }
 
   var slots: List<T?> = List.filled_by(@item_count, _ => none)
-  for index, values in take results { place(edit slots, @batches[index].positions, values) }
+  for index, values in take results {
+    invariant slots.size == @item_count
+    invariant every earlier in 0..index {
+      are_placed(slots, @batches[earlier].positions, (old results)[earlier])
+    }
+
+    proof is_apart(self, index)
+    place(edit slots, @batches[index].positions, values)
+  }
+
+  proof oversized_are_apart(self)
   place(edit slots, @oversized, oversized_results)
 
   var restored = List<T>()
-  for slot in take slots { restored.push(slot else panic("a plan has every position")) }
+  spec placed = slots
+  for at, slot in take slots {
+    invariant restored.size == at
+      and every earlier in 0..at { identical(placed[earlier], some(restored[earlier])) }
+
+    restored.push(slot else panic("a plan has every position"))
+  }
+
   restored
 }
 
 fn place<T: Owned>(edit slots: [T?], positions: [Size], take values: List<T>) {
+  proved require values.size == positions.size
+    and every position in positions { positions.count_of(position) == 1 }
+  claim are_placed(slots, positions, old values)
+  claim every other in 0..slots.size {
+    positions.has(other) or identical(slots[other], (old slots)[other])
+  }
+
   for at, value in take values { slots[positions[at]] = value }
+}
+
+// The claims above are written in terms of these definitions.
+
+pub spec fn padding_in(batches: [Batch], lengths: [Int]) -> Int {
+  batches.sum(
+    batch => batch.positions.sum(position => batch.padded_length - (lengths.get(position) else 0))
+  )
+}
+
+// Whether `items` has each of the values at its position.
+pub spec fn are_at<T: Exact>(items: [T], positions: [Size], values: [T]) -> Bool {
+  values.size == positions.size and every at, position in positions {
+    position < items.size and identical(items[position], values[at])
+  }
 }

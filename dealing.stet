@@ -1,11 +1,23 @@
 // Orders batches so that they can be dealt to workers like cards. Each round of the deal is a step,
 // whose batches run at the same time.
 
-import ./filling { Batch }
+import ./filling { Batch, can_split, cost_of, fits, is_part, times_in }
 
 // A step lasts as long as its costliest batch, so going from the costliest down takes the least
 // time. If the last step would leave workers idle, batches are split to give each of them one.
 pub fn deal(take batches: List<Batch>, workers: Int) -> List<Batch> {
+  require workers >= 1
+  proved require every batch in batches { fits(batch, Int.max_value()) }
+  claim is_costliest_first(result)
+  claim result.size % workers == 0 or every batch in result { batch.positions.size == 1 }
+  claim every part in result {
+    any batch in old batches { is_part(part, batch, 1) }
+  }
+
+  claim every position: Size {
+    times_in(result, position) == times_in(old batches, position)
+  }
+
   var dealt = costliest_first(batches)
   idle = (-dealt.size).floor_mod(workers)
   to_split = dealt.split_off(first_to_split(dealt, workers, idle))
@@ -17,9 +29,14 @@ pub fn deal(take batches: List<Batch>, workers: Int) -> List<Batch> {
 // into a later step, and make the whole take longer, so that's only done if they have too few
 // items.
 fn first_to_split(batches: [Batch], workers: Int, idle: Int) -> Size {
+  proved require workers >= 1
+  claim result == 0 or (result <= batches.size and spare_in(batches[result..]) >= idle)
+
   var first = batches.size - batches.size % workers
   var spare_items = batches[first..].sum(batch => batch.positions.size - 1)
   while spare_items < idle and first > 0 {
+    invariant first <= batches.size and spare_items == spare_in(batches[first..])
+
     first -= 1
     spare_items += batches[first].positions.size - 1
   }
@@ -28,16 +45,45 @@ fn first_to_split(batches: [Batch], workers: Int, idle: Int) -> Size {
 }
 
 fn costliest_first(take batches: List<Batch>) -> List<Batch> {
+  proved require every batch in batches { fits(batch, Int.max_value()) }
+  claim is_costliest_first(result) and is_permutation(result, old batches)
+
   batches.sort_by_int(batch => -batch.cost())
+  prove every batch in batches {
+    fits(batch, Int.max_value()) and batch.cost() == cost_of(batch)
+  }
+
   batches
 }
 
 // Returns how many workers share each batch. Each idle worker in turn joins the batch whose parts
 // cost the most, unless every part is a single item.
 fn part_counts(batches: [Batch], idle: Int) -> List<Size> {
+  proved require idle >= 0 and every batch in batches { batch.positions.size > 0 }
+  claim result.size == batches.size
+    and every index, batch in batches { can_split(batch, result[index]) }
+  claim result.sum() == batches.size + idle
+    or (result.sum() < batches.size + idle
+      and every index, batch in batches { result[index] == batch.positions.size })
+
   var counts = List.filled(batches.size, Size(1)), candidates = Heap<Candidate>()
-  for index, batch in batches { offer(edit candidates, index, batch, 1) }
-  for _ in 0..idle {
+  for index, batch in batches {
+    invariant every other: Size {
+      times_offered(candidates.items(), other)
+        == Int(other < index and batches[other].positions.size > 1)
+    }
+
+    offer(edit candidates, index, batch, 1)
+  }
+
+  for added in 0..idle {
+    invariant counts.size == batches.size and counts.sum() == batches.size + added
+    invariant every other, batch in batches { can_split(batch, counts[other]) }
+    invariant every other: Size {
+      times_offered(candidates.items(), other)
+        == Int(other < batches.size and counts[other] < batches[other].positions.size)
+    }
+
     Candidate { index, .. } = candidates.pop(is_costlier) else break
     counts[index] += 1
     offer(edit candidates, index, batches[index], counts[index])
@@ -58,3 +104,16 @@ fn offer(edit candidates: Heap<Candidate>, index: Size, batch: Batch, part_count
 
 // Ties go to the earlier batch, so that the plan doesn't depend on how the heap breaks them.
 fn is_costlier(a: Candidate, b: Candidate) -> Bool { (a.cost, b.index) > (b.cost, a.index) }
+
+pub spec fn is_costliest_first(batches: [Batch]) -> Bool {
+  every later in 0..batches.size {
+    every earlier in 0..later { cost_of(batches[earlier]) >= cost_of(batches[later]) }
+  }
+}
+
+// How many more batches these could be split into.
+spec fn spare_in(batches: [Batch]) -> Int { batches.sum(batch => batch.positions.size - 1) }
+
+spec fn times_offered(candidates: [Candidate], index: Int) -> Int {
+  candidates.count(candidate => candidate.index == index)
+}

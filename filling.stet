@@ -1,5 +1,7 @@
 // Sorts items into their classes, and splits each class into batches.
 
+import ./padding { is_rising, padded }
+
 pub data Batch {
   // The length that each of its items is padded to.
   padded_length: Int,
@@ -13,15 +15,41 @@ pub fn Batch.cost(self) -> Int { @positions.size * @padded_length }
 // Puts each item at one of `positions` in the shortest class that holds it, and splits each class
 // into the fewest batches that keep to the budget.
 pub fn fill(lengths: [Int], positions: [Size], padded_lengths: [Int], budget: Int) -> List<Batch> {
+  proved require is_rising(padded_lengths)
+    and every length in padded_lengths { 0 <= length <= budget }
+  claim every batch in result {
+    fits(batch, budget) and is_padded_right(batch, lengths, padded_lengths)
+  }
+
+  claim every position: Size { times_in(result, position) == positions.count_of(position) }
+
   classes = group(lengths, positions, padded_lengths)
   split_all(classes, classes.map(class => fewest_parts(class, budget)))
 }
 
 // Makes one batch for each class, however large.
 fn group(lengths: [Int], positions: [Size], padded_lengths: [Int]) -> List<Batch> {
+  proved require is_rising(padded_lengths)
+  claim result.size == padded_lengths.size and every index, class in result {
+    class.padded_length == padded_lengths[index] and is_padded_right(class, lengths, padded_lengths)
+  }
+
+  claim every position: Size { times_in(result, position) == positions.count_of(position) }
+
   var classes = padded_lengths.map(padded_length => Batch { padded_length, positions: [] })
-  for position in positions {
+  for at, position in positions {
+    invariant classes.size == padded_lengths.size and every index, class in classes {
+      class.padded_length == padded_lengths[index]
+        and is_padded_right(class, lengths, padded_lengths)
+    }
+
+    invariant every other: Size { times_in(classes, other) == positions[..at].count_of(other) }
+
     index = padded_lengths.partition_point(padded_length => padded_length < lengths[position])
+    prove if index < classes.size {
+      padded(padded_lengths, lengths[position]) == padded_lengths[index]
+    }
+
     classes[index].positions.push(position)
   }
 
@@ -29,6 +57,10 @@ fn group(lengths: [Int], positions: [Size], padded_lengths: [Int]) -> List<Batch
 }
 
 fn fewest_parts(class: Batch, budget: Int) -> Size {
+  proved require 0 <= class.padded_length <= budget
+  claim can_split(class, result)
+  claim result == 0 or class.positions.size.ceil_div(result) * class.padded_length <= budget
+
   // Items of length 0 cost nothing, so any number of them fit in one batch.
   if class.padded_length == 0 { return min(class.positions.size, 1) }
   class.positions.size.ceil_div(budget / class.padded_length)
@@ -36,16 +68,50 @@ fn fewest_parts(class: Batch, budget: Int) -> Size {
 
 // Splits each batch into its number of parts.
 pub fn split_all(batches: [Batch], part_counts: [Size]) -> List<Batch> {
+  proved require part_counts.size == batches.size
+  proved require every index, batch in batches { can_split(batch, part_counts[index]) }
+  claim result.size == part_counts.sum()
+  claim every part in result {
+    any index, batch in batches { is_part(part, batch, part_counts[index]) }
+  }
+
+  claim every position: Size { times_in(result, position) == times_in(batches, position) }
+
   var parts = List<Batch>()
-  for index, batch in batches { parts.append(split(batch, part_counts[index])) }
+  for index, batch in batches {
+    invariant parts.size == part_counts[..index].sum()
+    invariant every part in parts {
+      any earlier in 0..index { is_part(part, batches[earlier], part_counts[earlier]) }
+    }
+
+    invariant every position: Size {
+      times_in(parts, position) == times_in(batches[..index], position)
+    }
+
+    parts.append(split(batch, part_counts[index]))
+  }
+
   parts
 }
 
 // Splits a batch into parts whose sizes differ by at most one. Filling each to the budget would
 // leave a small last one, whose worker would have to wait for the others.
 fn split(batch: Batch, part_count: Size) -> List<Batch> {
+  proved require can_split(batch, part_count)
+  claim result.size == part_count and every part in result { is_part(part, batch, part_count) }
+  claim every position: Size {
+    times_in(result, position) == batch.positions.count_of(position)
+  }
+
   var parts = List<Batch>(), start: Size = 0
+  spec largest = if part_count == 0 { 0 } else { batch.positions.size.ceil_div(part_count) }
   for done in 0..part_count {
+    invariant part_count - done <= batch.positions.size - start <= (part_count - done) * largest
+    invariant parts.size == done and every part in parts { is_part(part, batch, part_count) }
+    invariant every position: Size {
+      times_in(parts, position) == batch.positions[..start].count_of(position)
+    }
+
     end = start + (batch.positions.size - start).ceil_div(part_count - done)
     positions = copy batch.positions[start..end]
     parts.push(Batch { padded_length: batch.padded_length, positions })
@@ -53,4 +119,36 @@ fn split(batch: Batch, part_count: Size) -> List<Batch> {
   }
 
   parts
+}
+
+// The claims above are written in terms of these definitions.
+
+// How many times the batches hold the item at this position.
+pub spec fn times_in(batches: [Batch], position: Size) -> Int {
+  batches.sum(batch => batch.positions.count_of(position))
+}
+
+pub spec fn cost_of(batch: Batch) -> Int { batch.positions.size * batch.padded_length }
+
+pub spec fn fits(batch: Batch, budget: Int) -> Bool {
+  batch.positions.size > 0 and 0 <= cost_of(batch) <= budget
+}
+
+// Whether its padded length is the shortest of the chosen ones that holds each of its items.
+pub spec fn is_padded_right(batch: Batch, lengths: [Int], padded_lengths: [Int]) -> Bool {
+  every position in batch.positions {
+    position < lengths.size and batch.padded_length == padded(padded_lengths, lengths[position])
+  }
+}
+
+// Whether that many parts can hold all of its items, with none left empty.
+pub spec fn can_split(batch: Batch, part_count: Int) -> Bool {
+  min(batch.positions.size, 1) <= part_count <= batch.positions.size
+}
+
+pub spec fn is_part(part: Batch, whole: Batch, part_count: Int) -> Bool {
+  part.padded_length == whole.padded_length
+    and part_count > 0
+    and 0 < part.positions.size <= whole.positions.size.ceil_div(part_count)
+    and every position in part.positions { whole.positions.has(position) }
 }

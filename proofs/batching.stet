@@ -1,0 +1,75 @@
+// Lemmas about the positions in a plan.
+
+part of batching
+
+spec fn are_within(batches: [Batch], item_count: Int) -> Bool {
+  every batch in batches {
+    every position in batch.positions { position < item_count }
+  }
+}
+
+spec fn are_placed<T: Exact>(slots: [T?], positions: [Size], values: [T]) -> Bool {
+  values.size == positions.size and every at, position in positions {
+    position < slots.size and identical(slots[position], some(values[at]))
+  }
+}
+
+// The padding comes to the same whether it's added up batch by batch, or item by item.
+proof fn padding_adds_up(batches: [Batch], lengths: [Int], positions: [Size], choice: [Int]) {
+  require every batch in batches { is_padded_right(batch, lengths, choice) }
+  require every position: Size { times_in(batches, position) == positions.count_of(position) }
+  require every position in positions { position < lengths.size }
+  claim padding_in(batches, lengths)
+    == padding_with(choice, positions.map(position => lengths[position]))
+
+  joined = batches.flat_map(batch => batch.positions)
+  joins(batches, lengths, choice)
+  prove is_permutation(joined, positions)
+  permutation_sum(joined, positions, position => padding_at(lengths, choice, position))
+  prove positions.sum(position => padding_at(lengths, choice, position))
+    == padding_with(choice, positions.map(position => lengths[position]))
+}
+
+spec fn padding_at(lengths: [Int], choice: [Int], position: Size) -> Int {
+  length = lengths.get(position) else 0
+  padded(choice, length) - length
+}
+
+proof fn joins(batches: [Batch], lengths: [Int], choice: [Int]) {
+  require every batch in batches { is_padded_right(batch, lengths, choice) }
+
+  spec joined = batches.flat_map(batch => batch.positions)
+  claim every position: Size { joined.count_of(position) == times_in(batches, position) }
+  claim padding_in(batches, lengths)
+    == joined.sum(position => padding_at(lengths, choice, position))
+
+  if batches.last() is some(last) {
+    joins(batches[..batches.size - 1], lengths, choice)
+    sum_same(
+      last.positions,
+      position => last.padded_length - (lengths.get(position) else 0),
+      position => padding_at(lengths, choice, position),
+    )
+  }
+}
+
+// A batch has no position twice, and none that an earlier batch has.
+proof fn is_apart(plan: Plan, index: Int) {
+  require 0 <= index < plan.batches.size
+
+  spec positions = plan.batches[index].positions
+  claim every position in positions { positions.count_of(position) == 1 }
+  claim every earlier in 0..index {
+    every position in plan.batches[earlier].positions { not positions.has(position) }
+  } by {
+    prove times_in(plan.batches[..index], position) >= 1
+    prove times_in(plan.batches[index..], position) == 0
+  }
+}
+
+proof fn oversized_are_apart(plan: Plan) {
+  claim every position in plan.oversized { plan.oversized.count_of(position) == 1 }
+  claim every batch in plan.batches {
+    every position in batch.positions { not plan.oversized.has(position) }
+  }
+}
