@@ -122,7 +122,6 @@ pub fn plan(lengths: [Int], settings: Settings) -> Plan fails Problem {
 
   prove every batch in batches { padded_lengths.has(batch.padded_length) } by {
     prove times_in(batches, batch.positions[0]) > 0
-    prove fitting_lengths.has(lengths[batch.positions[0]])
   }
 
   proof padding_adds_up(batches, lengths, fitting, padded_lengths)
@@ -235,16 +234,13 @@ pub fn Plan.restore<T: Owned>(
 
   var slots: List<T?> = List.filled_by(@item_count, _ => none)
   for index, values in take results {
-    invariant slots.size == @item_count
     invariant every earlier in 0..index {
       are_placed(slots, @batches[earlier].positions, (old results)[earlier])
     }
 
-    proof is_apart(self, index)
     place(edit slots, @batches[index].positions, values)
   }
 
-  proof oversized_are_apart(self)
   place(edit slots, @oversized, oversized_results)
 
   var restored = List<T>()

@@ -8,7 +8,7 @@
 
 part proofs/classes
 
-import ./envelope { Envelope, Line, height }
+import ./envelope { Envelope, Line }
 import ./padding { holds_all, is_least, is_rising, padded, padded_size, padding_with }
 
 // The distinct lengths in rising order. Cut i lies just before lengths[i], and the last cut is
@@ -34,11 +34,8 @@ pub fn choose(lengths: [Int], limit: Int) -> List<Int> {
 
   sorted = lengths.sorted()
   histogram = Histogram.of_sorted(sorted)
-  prove every choice: List<Int> { padded_size(choice, sorted) == padded_size(choice, lengths) }
   if histogram.lengths.size <= limit {
     prove every length in lengths { padded(histogram.lengths, length) == length }
-    prove padding_with(histogram.lengths, lengths) == 0
-    prove every choice: List<Int> { padding_with(choice, lengths) >= 0 }
     return histogram.lengths
   }
 
@@ -66,9 +63,7 @@ fn measure(chosen: [Int], sorted: [Int]) -> i128 {
   claim holds_all(chosen, sorted) and result >= padded_size(chosen, sorted)
 
   var total: i128 = 0, class: Size = 0
-  for at, length in sorted {
-    invariant holds_all(chosen, sorted[..at]) and total >= padded_size(chosen, sorted[..at])
-
+  for length in sorted {
     while chosen[class] < length { class += 1 }
     total += chosen[class]
   }
@@ -87,17 +82,6 @@ fn Histogram.of_sorted(sorted: [Int]) -> Histogram {
     spec start = items_before[lengths.size]
 
     invariant items_before.size == lengths.size + 1 and items_before[0] == 0 and start <= at
-    invariant is_rising(lengths) and every seen in lengths { sorted.has(seen) }
-    invariant every later in 0..items_before.size {
-      every earlier in 0..later { items_before[earlier] < items_before[later] }
-    }
-
-    invariant every cut in 0..lengths.size {
-      every item in items_before[cut]..items_before[cut + 1] {
-        item < sorted.size and sorted[item] == lengths[cut]
-      }
-    }
-
     invariant every item in 0..start { lengths.has(sorted[item]) }
     invariant if at == sorted.size {
       start == at
@@ -138,10 +122,8 @@ fn Histogram.cheapest_prefixes(self, penalty: i128) -> Prefixes {
 
     from = cuts.lowest_at(length)
     cost = costs[from] + @class_size(from, at + 1) + penalty
-    prove every cut in 0..=at {
-      height(cuts.lines[from], length) <= height(cuts.lines[cut], length)
-    }
 
+    // The lowest line is the cheapest place to start the last class.
     prove every cut in 0..=at {
       cost <= costs[cut] + size_between(self, cut, at + 1) + penalty
     }

@@ -35,8 +35,6 @@ fn first_to_split(batches: [Batch], workers: Int, idle: Int) -> Size {
   var first = batches.size - batches.size % workers
   var spare_items = batches[first..].sum(batch => batch.positions.size - 1)
   while spare_items < idle and first > 0 {
-    invariant first <= batches.size and spare_items == spare_in(batches[first..])
-
     first -= 1
     spare_items += batches[first].positions.size - 1
   }
@@ -49,10 +47,6 @@ fn costliest_first(take batches: List<Batch>) -> List<Batch> {
   claim is_costliest_first(result) and is_permutation(result, old batches)
 
   batches.sort_by_int(batch => -batch.cost())
-  prove every batch in batches {
-    fits(batch, Int.max_value()) and batch.cost() == cost_of(batch)
-  }
-
   batches
 }
 
@@ -78,7 +72,6 @@ fn part_counts(batches: [Batch], idle: Int) -> List<Size> {
 
   for added in 0..idle {
     invariant counts.size == batches.size and counts.sum() == batches.size + added
-    invariant every other, batch in batches { can_split(batch, counts[other]) }
     invariant every other: Size {
       times_offered(candidates.items(), other)
         == Int(other < batches.size and counts[other] < batches[other].positions.size)

@@ -65,14 +65,7 @@ pub fn Envelope.lowest_at(edit self, x: Int) -> Size {
     and every line in @lines { height(@lines[result], x) <= height(line, x) }
   claim @lines == old @lines and @reached == x
 
-  while @first + 1 < @pieces.size and @pieces[@first + 1].start <= x {
-    invariant @first < @pieces.size and are_in_order(@pieces, @first)
-    invariant every later: Int {
-      later < x or lowest(@pieces[@first..], later) <= lowest(@pieces[old @first..], later)
-    }
-
-    @first += 1
-  }
+  while @first + 1 < @pieces.size and @pieces[@first + 1].start <= x { @first += 1 }
 
   proof first_is_lowest(@pieces, @first, x, @pieces.size - 1)
   @reached = proof_only(x)

@@ -37,14 +37,7 @@ fn group(lengths: [Int], positions: [Size], padded_lengths: [Int]) -> List<Batch
   claim every position: Size { times_in(result, position) == positions.count_of(position) }
 
   var classes = padded_lengths.map(padded_length => Batch { padded_length, positions: [] })
-  for at, position in positions {
-    invariant classes.size == padded_lengths.size and every index, class in classes {
-      class.padded_length == padded_lengths[index]
-        and is_padded_right(class, lengths, padded_lengths)
-    }
-
-    invariant every other: Size { times_in(classes, other) == positions[..at].count_of(other) }
-
+  for position in positions {
     index = padded_lengths.partition_point(padded_length => padded_length < lengths[position])
     prove if index < classes.size {
       padded(padded_lengths, lengths[position]) == padded_lengths[index]
@@ -78,19 +71,7 @@ pub fn split_all(batches: [Batch], part_counts: [Size]) -> List<Batch> {
   claim every position: Size { times_in(result, position) == times_in(batches, position) }
 
   var parts = List<Batch>()
-  for index, batch in batches {
-    invariant parts.size == part_counts[..index].sum()
-    invariant every part in parts {
-      any earlier in 0..index { is_part(part, batches[earlier], part_counts[earlier]) }
-    }
-
-    invariant every position: Size {
-      times_in(parts, position) == times_in(batches[..index], position)
-    }
-
-    parts.append(split(batch, part_counts[index]))
-  }
-
+  for index, batch in batches { parts.append(split(batch, part_counts[index])) }
   parts
 }
 

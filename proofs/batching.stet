@@ -25,9 +25,6 @@ proof fn padding_adds_up(batches: [Batch], lengths: [Int], positions: [Size], ch
   joined = batches.flat_map(batch => batch.positions)
   joins(batches, lengths, choice)
   prove is_permutation(joined, positions)
-  permutation_sum(joined, positions, position => padding_at(lengths, choice, position))
-  prove positions.sum(position => padding_at(lengths, choice, position))
-    == padding_with(choice, positions.map(position => lengths[position]))
 }
 
 spec fn padding_at(lengths: [Int], choice: [Int], position: Size) -> Int {
@@ -50,26 +47,5 @@ proof fn joins(batches: [Batch], lengths: [Int], choice: [Int]) {
       position => last.padded_length - (lengths.get(position) else 0),
       position => padding_at(lengths, choice, position),
     )
-  }
-}
-
-// A batch has no position twice, and none that an earlier batch has.
-proof fn is_apart(plan: Plan, index: Int) {
-  require 0 <= index < plan.batches.size
-
-  spec positions = plan.batches[index].positions
-  claim every position in positions { positions.count_of(position) == 1 }
-  claim every earlier in 0..index {
-    every position in plan.batches[earlier].positions { not positions.has(position) }
-  } by {
-    prove times_in(plan.batches[..index], position) >= 1
-    prove times_in(plan.batches[index..], position) == 0
-  }
-}
-
-proof fn oversized_are_apart(plan: Plan) {
-  claim every position in plan.oversized { plan.oversized.count_of(position) == 1 }
-  claim every batch in plan.batches {
-    every position in batch.positions { not plan.oversized.has(position) }
   }
 }

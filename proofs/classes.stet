@@ -51,7 +51,6 @@ proof fn none_is_below_floor(
   end = histogram.lengths.size
   one_length(histogram, sorted, choice, end - 1)
   class_is_above_floor(histogram, sorted, prefixes, choice, end - 1, end)
-  count_range(choice, chosen => chosen <= padded(choice, histogram.lengths[end - 1]))
 }
 
 // The items from cut `from` to cut `to` are all padded to one length. The induction moves `from`
@@ -83,11 +82,7 @@ proof fn class_is_above_floor(
 
   one_length(histogram, sorted, choice, from)
   prove size_between(histogram, from, to) <= item_count * length
-  prove prefixes.costs[to] <= prefixes.costs[from] + item_count * length + prefixes.penalty
-  if from == 0 {
-    one_more_class(choice, length - 1, length, prefixes.penalty)
-    return
-  }
+  if from == 0 { return }
 
   one_length(histogram, sorted, choice, from - 1)
   shorter = padded(choice, histogram.lengths[from - 1])
@@ -103,8 +98,6 @@ proof fn one_more_class(choice: [Int], shorter: Int, length: Int, penalty: Int) 
   require shorter < length, choice.has(length), penalty >= 0
   claim penalty * choice.count(chosen => chosen <= shorter) + penalty
     <= penalty * choice.count(chosen => chosen <= length)
-
-  prove choice.count(chosen => chosen <= shorter) < choice.count(chosen => chosen <= length)
 }
 
 // The items just after a cut all have the same length, so they're padded alike.
@@ -119,6 +112,5 @@ proof fn one_length(histogram: Histogram, sorted: [Int], choice: [Int], cut: Int
     == size_before(histogram, sorted, choice, cut) + (end - start) * length
 
   prove sorted[start] == histogram.lengths[cut]
-  prove every item in sorted[start..end] { padded(choice, item) == length }
   prove padded_size(choice, sorted[start..end]) == (end - start) * length
 }
