@@ -92,3 +92,19 @@ test "it matches the textbook method on longer lists" {
   limit = rng.between(1, 30)
   expect_least_padding(lengths, limit, plain_least_padding(lengths, limit))
 }
+
+// `choose` panics if its search misses the least padding, so this needs no model, and can try far
+// more cases. Gaps and counts of 1 or 2 make many choices tie.
+test "the search succeeds at every limit" {
+  set_time_limit(120s)
+  var rng = random.new(each(0..300))
+  var lengths = List<Int>(), length = rng.below(2)
+  distinct_count = rng.between(2, 60)
+  (widest_gap, most_copies) = (rng.between(1, 2), rng.between(1, 2))
+  for _ in 0..distinct_count {
+    lengths.grow_by(rng.between(1, most_copies), length)
+    length += rng.between(1, widest_gap)
+  }
+
+  for limit in 1..=distinct_count { expect choose(lengths, limit).size == limit }
+}
