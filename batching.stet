@@ -56,6 +56,7 @@ pub type Plan {
   claim every position: Size {
     times_in(@batches, position) + @oversized.count_of(position) == Int(position < @item_count)
   }
+  claim @workers >= 1
 
 // Plans the batches for items with these lengths. The same arguments always give the same plan.
 pub fn plan(lengths: [Int], settings: Settings) -> Plan fails Problem {
@@ -171,11 +172,30 @@ pub fn Plan.waste(self) -> F64 {
 
 // The batches that run at the same time, step by step. Each step has them in the order of their
 // workers.
-pub fn Plan.steps(self) -> List<[Batch]> { @batches.chunks(@workers).list() }
+pub fn Plan.steps(self) -> List<[Batch]> {
+  // Each batch is in exactly one step, and only the last step can be short.
+  claim result.flat_map(step => step) == @batches
+  claim result.size == @batches.size.ceil_div(@workers)
+  claim every number, step in result {
+    step.size == min(@workers, @batches.size - number * @workers)
+      and every worker, batch in step { batch == @batches[number * @workers + worker] }
+  }
+
+  proof steps_are_full(@batches, @workers)
+  @batches.chunks(@workers).list()
+}
 
 // The indexes in `batches` of one worker's batches, step by step. Workers are numbered from 0.
 pub fn Plan.batch_indexes(self, worker: Int) -> List<Size> {
   require 0 <= worker < @workers
+
+  // Each batch goes to exactly one worker, once, and there are no other indexes.
+  claim every index: Size {
+    result.count_of(index) == Int(index < @batches.size and index % @workers == worker)
+  }
+
+  claim result.size == (@batches.size - worker).ceil_div(@workers)
+  claim every step, index in result { index == step * @workers + worker }
 
   var indexes = List<Size>()
   for index in worker..@batches.size by @workers { indexes.push(index) }

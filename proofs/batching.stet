@@ -49,3 +49,12 @@ proof fn joins(batches: [Batch], lengths: [Int], choice: [Int]) {
     )
   }
 }
+
+proof fn steps_are_full(batches: [Batch], workers: Int) {
+  require 1 <= workers <= Int.max_value(), batches.size <= 1 << 48
+  claim every number, step in batches.chunks(workers).remaining() {
+    step.size == min(workers, batches.size - number * workers)
+  }
+
+  if batches.size > workers { steps_are_full(batches[workers..], workers) }
+}
