@@ -53,6 +53,7 @@ These hold for every call that returns.
 - `padding` is the batches' real padding.
 - The batches go from the costliest down. Their number is a multiple of the workers, unless each holds a single item.
 - `steps` gives each batch out exactly once, and so does `batch_indexes` over all the workers. They agree on which worker runs it, and in which step.
+- No worker's total cost is above another's by more than the costliest batch.
 - `restore` puts each result at its own item's position. That's proved for Text results, and the code is the same for any type.
 - `plan` and `restore` fail only for the reasons above.
 
@@ -61,4 +62,4 @@ These hold for every call that returns.
 **Only tested:**
 - That the search always meets that floor, and that nothing else panics or overflows. The padding is compared with every possible choice on small inputs, and with the textbook method on larger ones.
 - `waste`.
-- That there are no more steps than the chosen lengths need, and that no worker's total cost is above another's by more than the costliest batch.
+- That there are no more steps than the chosen lengths need.

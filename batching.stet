@@ -6,7 +6,7 @@ part proofs/batching
 
 import ./classes
 import ./dealing { is_costliest_first }
-import ./filling { fits, is_padded_right, times_in }
+import ./filling { cost_of, fits, is_padded_right, times_in }
 import ./padding { is_least, is_rising, padded, padded_size, padding_with }
 
 pub type Batch = filling.Batch
@@ -56,7 +56,8 @@ pub type Plan {
   claim every position: Size {
     times_in(@batches, position) + @oversized.count_of(position) == Int(position < @item_count)
   }
-  claim @workers >= 1
+  claim @workers >= 1 and is_costliest_first(@batches)
+  claim every batch in @batches { fits(batch, Int.max_value()) }
 
 // Plans the batches for items with these lengths. The same arguments always give the same plan.
 pub fn plan(lengths: [Int], settings: Settings) -> Plan fails Problem {
@@ -98,9 +99,7 @@ pub fn plan(lengths: [Int], settings: Settings) -> Plan fails Problem {
     )
   }
 
-  // The batches go from the costliest down, and every worker gets as many, unless none can be
-  // split.
-  claim if succeeds { is_costliest_first(result.batches) }
+  // Every worker gets as many batches, unless none can be split.
   claim if succeeds {
     result.batches.size % settings.workers == 0
       or every batch in result.batches { batch.positions.size == 1 }
@@ -202,6 +201,19 @@ pub fn Plan.batch_indexes(self, worker: Int) -> List<Size> {
   indexes
 }
 
+// No worker gets more than one batch's worth of work more than another.
+pub proof fn loads_are_even(planned: Plan, one: Int, other: Int) {
+  require 0 <= one < planned.workers, 0 <= other < planned.workers
+  claim load_of(planned.batches, planned.batch_indexes(one))
+    <= load_of(planned.batches, planned.batch_indexes(other)) + cost_at(planned.batches, 0)
+
+  indexes = planned.batch_indexes(one)
+  others = planned.batch_indexes(other)
+  prove indexes.size <= others.size + 1
+  prove every step in 1..indexes.size { others[step - 1] < indexes[step] }
+  load_is_a_step_behind(planned.batches, indexes, others)
+}
+
 // Says how the results that were given to `restore` differ in number from the plan.
 pub type Mismatch = batch_count(Counts) | batch_size(Size, Counts) | oversized_count(Counts)
 
@@ -292,6 +304,15 @@ pub spec fn padding_in(batches: [Batch], lengths: [Int]) -> Int {
   batches.sum(
     batch => batch.positions.sum(position => batch.padded_length - (lengths.get(position) else 0))
   )
+}
+
+// The total cost of the batches at these indexes.
+pub spec fn load_of(batches: [Batch], indexes: [Size]) -> Int {
+  indexes.sum(index => cost_at(batches, index))
+}
+
+pub spec fn cost_at(batches: [Batch], index: Size) -> Int {
+  if index < batches.size { cost_of(batches[index]) } else { 0 }
 }
 
 // Whether `items` has each of the values at its position.

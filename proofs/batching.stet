@@ -58,3 +58,17 @@ proof fn steps_are_full(batches: [Batch], workers: Int) {
 
   if batches.size > workers { steps_are_full(batches[workers..], workers) }
 }
+
+// Each of one worker's batches, after its first, costs no more than the other's of the step before.
+proof fn load_is_a_step_behind(batches: [Batch], indexes: [Size], others: [Size]) {
+  require is_costliest_first(batches), every batch in batches { cost_of(batch) >= 0 }
+  require indexes.size <= others.size + 1
+  require every step in 1..indexes.size { others[step - 1] < indexes[step] }
+  claim load_of(batches, indexes) <= load_of(batches, others) + cost_at(batches, 0)
+
+  if indexes.size > 1 {
+    load_is_a_step_behind(batches, indexes[..indexes.size - 1], others[..indexes.size - 2])
+    prove cost_at(batches, indexes[indexes.size - 1]) <= cost_at(batches, others[indexes.size - 2])
+    prove load_of(batches, others[..indexes.size - 1]) <= load_of(batches, others)
+  }
+}
