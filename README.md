@@ -51,6 +51,7 @@ These hold for every call that returns.
 - No item is longer than its batch's padded length, and there are at most `max_classes` of those.
 - Each item is in exactly one batch, or else is listed once as oversized, which happens exactly when it's longer than the budget.
 - `padding` is the batches' real padding.
+- Batches are filled: no other way of batching the items, each at the same padded length, keeps to the budget in fewer steps.
 - The batches go from the costliest down. Their number is a multiple of the workers, unless each holds a single item.
 - `steps` gives each batch out exactly once, and so does `batch_indexes` over all the workers. They agree on which worker runs it, and in which step.
 - No worker's total cost is above another's by more than the costliest batch.
@@ -62,4 +63,3 @@ These hold for every call that returns.
 **Only tested:**
 - That the search always meets that floor, and that nothing else panics or overflows. The padding is compared with every possible choice on small inputs, and with the textbook method on larger ones.
 - `waste`.
-- That there are no more steps than the chosen lengths need.

@@ -99,6 +99,21 @@ pub fn plan(lengths: [Int], settings: Settings) -> Plan fails Problem {
     )
   }
 
+  // Batches are filled: no other way of batching the items at those padded lengths takes fewer
+  // steps.
+  claim if succeeds {
+    every other: List<Batch> {
+      if is_batching(other, lengths, result.padded_lengths, settings.budget) {
+        result.batches.size.ceil_div(settings.workers) <= other.size.ceil_div(settings.workers)
+      }
+    }
+  }
+
+  // So that the claim above compares like with like, the plan's own batches are one of those ways.
+  claim if succeeds {
+    is_batching(result.batches, lengths, result.padded_lengths, settings.budget)
+  }
+
   // Every worker gets as many batches, unless none can be split.
   claim if succeeds {
     result.batches.size % settings.workers == 0
@@ -115,6 +130,7 @@ pub fn plan(lengths: [Int], settings: Settings) -> Plan fails Problem {
   fitting_lengths = fitting.map(position => lengths[position])
   padded_lengths = classes.choose(fitting_lengths, settings.max_classes)
   filled = filling.fill(lengths, fitting, padded_lengths, budget)
+  spec filled_count = filled.size
   batches = dealing.deal(filled, settings.workers)
   prove every batch in batches {
     fits(batch, budget) and is_padded_right(batch, lengths, padded_lengths)
@@ -122,6 +138,12 @@ pub fn plan(lengths: [Int], settings: Settings) -> Plan fails Problem {
 
   prove every batch in batches { padded_lengths.has(batch.padded_length) } by {
     prove times_in(batches, batch.positions[0]) > 0
+  }
+
+  prove every other: List<Batch> {
+    if is_batching(other, lengths, padded_lengths, budget) { filled_count <= other.size }
+  } by {
+    filling.none_has_fewer(other, lengths, fitting, padded_lengths, budget)
   }
 
   proof padding_adds_up(batches, lengths, fitting, padded_lengths)
@@ -299,6 +321,22 @@ fn place<T: Owned>(edit slots: [T?], positions: [Size], take values: List<T>) {
 }
 
 // The claims above are written in terms of these definitions.
+
+// Whether the batches keep to the budget, and hold each item that can fit exactly once, at the
+// shortest of the padded lengths that holds it.
+pub spec fn is_batching(
+  batches: [Batch],
+  lengths: [Int],
+  padded_lengths: [Int],
+  budget: Int,
+) -> Bool {
+  (every batch in batches {
+    fits(batch, budget) and is_padded_right(batch, lengths, padded_lengths)
+  })
+    and every position: Size {
+      times_in(batches, position) == Int(position < lengths.size and lengths[position] <= budget)
+    }
+}
 
 pub spec fn padding_in(batches: [Batch], lengths: [Int]) -> Int {
   batches.sum(

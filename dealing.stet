@@ -9,6 +9,7 @@ pub fn deal(take batches: List<Batch>, workers: Int) -> List<Batch> {
   require workers >= 1
   proved require every batch in batches { fits(batch, Int.max_value()) }
   claim is_costliest_first(result)
+  claim result.size.ceil_div(workers) == (old batches.size).ceil_div(workers)
   claim result.size % workers == 0 or every batch in result { batch.positions.size == 1 }
   claim every part in result {
     any batch in old batches { is_part(part, batch, 1) }

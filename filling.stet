@@ -1,5 +1,7 @@
 // Sorts items into their classes, and splits each class into batches.
 
+part proofs/filling
+
 import ./padding { is_rising, padded }
 
 pub data Batch {
@@ -22,9 +24,14 @@ pub fn fill(lengths: [Int], positions: [Size], padded_lengths: [Int], budget: In
   }
 
   claim every position: Size { times_in(result, position) == positions.count_of(position) }
+  claim result.size == batches_needed(lengths, positions, padded_lengths, budget)
 
   classes = group(lengths, positions, padded_lengths)
-  split_all(classes, classes.map(class => fewest_parts(class, budget)))
+  part_counts = classes.map(class => fewest_parts(class, budget))
+  prove part_counts == padded_lengths.map(
+    length => parts_needed(class_size(lengths, positions, padded_lengths, length), length, budget)
+  )
+  split_all(classes, part_counts)
 }
 
 // Makes one batch for each class, however large.
@@ -35,9 +42,17 @@ fn group(lengths: [Int], positions: [Size], padded_lengths: [Int]) -> List<Batch
   }
 
   claim every position: Size { times_in(result, position) == positions.count_of(position) }
+  claim every index, class in result {
+    class.positions.size == class_size(lengths, positions, padded_lengths, padded_lengths[index])
+  }
 
   var classes = padded_lengths.map(padded_length => Batch { padded_length, positions: [] })
-  for position in positions {
+  for at, position in positions {
+    invariant classes.size == padded_lengths.size and every index, class in classes {
+      class.positions.size
+        == class_size(lengths, positions[..at], padded_lengths, padded_lengths[index])
+    }
+
     index = padded_lengths.partition_point(padded_length => padded_length < lengths[position])
     prove if index < classes.size {
       padded(padded_lengths, lengths[position]) == padded_lengths[index]
@@ -52,6 +67,7 @@ fn group(lengths: [Int], positions: [Size], padded_lengths: [Int]) -> List<Batch
 fn fewest_parts(class: Batch, budget: Int) -> Size {
   proved require 0 <= class.padded_length <= budget
   claim can_split(class, result)
+  claim result == parts_needed(class.positions.size, class.padded_length, budget)
   claim result == 0 or class.positions.size.ceil_div(result) * class.padded_length <= budget
 
   // Items of length 0 cost nothing, so any number of them fit in one batch.

@@ -23,6 +23,7 @@ proof fn padding_adds_up(batches: [Batch], lengths: [Int], positions: [Size], ch
     == padding_with(choice, positions.map(position => lengths[position]))
 
   joined = batches.flat_map(batch => batch.positions)
+  filling.joined_has_each(batches)
   joins(batches, lengths, choice)
   prove is_permutation(joined, positions)
 }
@@ -36,7 +37,6 @@ proof fn joins(batches: [Batch], lengths: [Int], choice: [Int]) {
   require every batch in batches { is_padded_right(batch, lengths, choice) }
 
   spec joined = batches.flat_map(batch => batch.positions)
-  claim every position: Size { joined.count_of(position) == times_in(batches, position) }
   claim padding_in(batches, lengths)
     == joined.sum(position => padding_at(lengths, choice, position))
 

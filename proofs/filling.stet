@@ -1,0 +1,97 @@
+// Shows that no way of batching the same classes has fewer batches than `fill` makes.
+
+part of filling
+
+pub spec fn batches_needed(lengths: [Int], positions: [Size], choice: [Int], budget: Int) -> Int {
+  choice.sum(length => parts_needed(class_size(lengths, positions, choice, length), length, budget))
+}
+
+// How many of the items at these positions are padded to this length.
+spec fn class_size(lengths: [Int], positions: [Size], choice: [Int], length: Int) -> Int {
+  positions.count(position => padded(choice, lengths.get(position) else 0) == length)
+}
+
+spec fn parts_needed(item_count: Int, length: Int, budget: Int) -> Int {
+  if 0 < length <= budget { item_count.ceil_div(budget / length) } else { min(item_count, 1) }
+}
+
+pub proof fn none_has_fewer(
+  batches: [Batch],
+  lengths: [Int],
+  positions: [Size],
+  choice: [Int],
+  budget: Int,
+) {
+  require is_rising(choice)
+  require every batch in batches {
+    fits(batch, budget) and is_padded_right(batch, lengths, choice)
+  }
+
+  require every position: Size { times_in(batches, position) == positions.count_of(position) }
+  claim batches_needed(lengths, positions, choice, budget) <= batches.size
+
+  joined = batches.flat_map(batch => batch.positions)
+  joined_has_each(batches)
+  prove is_permutation(joined, positions)
+  prove every length in choice {
+    parts_needed(class_size(lengths, positions, choice, length), length, budget)
+      <= count_at(batches, length)
+  } by {
+    class_has_room(batches, lengths, choice, budget, length)
+    prove class_size(lengths, positions, choice, length)
+      == class_size(lengths, joined, choice, length)
+  }
+
+  sum_le(
+    choice,
+    length => parts_needed(class_size(lengths, positions, choice, length), length, budget),
+    length => count_at(batches, length),
+  )
+  classes_are_apart(batches, choice)
+}
+
+// How many of the batches have this padded length.
+spec fn count_at(batches: [Batch], length: Int) -> Int {
+  batches.count(batch => batch.padded_length == length)
+}
+
+pub proof fn joined_has_each(batches: [Batch]) {
+  claim every position: Size {
+    batches.flat_map(batch => batch.positions).count_of(position) == times_in(batches, position)
+  }
+
+  if batches.size > 0 { joined_has_each(batches[..batches.size - 1]) }
+}
+
+// Each batch of a class has room for only so many of its items.
+proof fn class_has_room(batches: [Batch], lengths: [Int], choice: [Int], budget: Int, length: Int) {
+  require every batch in batches {
+    fits(batch, budget) and is_padded_right(batch, lengths, choice)
+  }
+
+  spec item_count = class_size(lengths, batches.flat_map(batch => batch.positions), choice, length)
+  claim item_count == 0 or count_at(batches, length) > 0
+  claim if 0 < length <= budget { item_count <= count_at(batches, length) * (budget / length) }
+
+  if batches.last() is some(last) {
+    class_has_room(batches[..batches.size - 1], lengths, choice, budget, length)
+    prove class_size(lengths, last.positions, choice, length)
+      == if last.padded_length == length { last.positions.size } else { 0 }
+    prove if last.padded_length == length and length > 0 { last.positions.size <= budget / length }
+  }
+}
+
+// No batch is counted for two classes.
+proof fn classes_are_apart(batches: [Batch], choice: [Int]) {
+  require is_rising(choice)
+  claim choice.sum(length => count_at(batches, length))
+    == batches.count(batch => choice.has(batch.padded_length))
+
+  if choice.last() is some(last) {
+    earlier = choice[..choice.size - 1]
+    classes_are_apart(batches, earlier)
+    prove not earlier.has(last)
+    prove batches.count(batch => choice.has(batch.padded_length))
+      == batches.count(batch => earlier.has(batch.padded_length)) + count_at(batches, last)
+  }
+}
