@@ -20,11 +20,9 @@ pub type Envelope {
 }
   claim @first < @pieces.size and @pieces[@pieces.size - 1].index == @lines.size - 1
   claim are_from(@pieces, @lines) and are_in_order(@pieces, @first)
-  // No line that was dropped is below all of the pieces, at any point that's still to come.
+  // No line that was dropped is needed, at any point that's still to come.
   claim every x: Int {
-    every line in @lines {
-      x < @reached or lowest(@pieces[@first..], x) <= height(line, x)
-    }
+    every index, line in @lines { x < @reached or is_beaten(line, index, @pieces[@first..], x) }
   }
 
 pub fn Envelope.new(line: Line) -> Envelope {
@@ -43,7 +41,11 @@ pub fn Envelope.add(edit self, line: Line) {
   loop {
     invariant @first < @pieces.size and are_from(@pieces, @lines) and are_in_order(@pieces, @first)
     invariant every x: Int {
-      min(lowest(@pieces[@first..], x), height(line, x)) <= lowest((old @pieces)[@first..], x)
+      every at, earlier in @lines {
+        x < @reached
+          or height(line, x) < height(earlier, x)
+          or is_beaten(earlier, at, @pieces[@first..], x)
+      }
     }
 
     last = @pieces[@pieces.size - 1]
@@ -63,6 +65,7 @@ pub fn Envelope.lowest_at(edit self, x: Int) -> Size {
   proved require x >= @reached
   claim result < @lines.size
     and every line in @lines { height(@lines[result], x) <= height(line, x) }
+  claim every earlier in 0..result { height(@lines[result], x) < height(@lines[earlier], x) }
   claim @lines == old @lines and @reached == x
 
   while @first + 1 < @pieces.size and @pieces[@first + 1].start <= x { @first += 1 }
@@ -94,18 +97,17 @@ spec fn are_from(pieces: [Piece], lines: [Line]) -> Bool {
 spec fn are_in_order(pieces: [Piece], first: Size) -> Bool {
   every at in first + 1..pieces.size {
     takes_over(pieces[at].line, pieces[at - 1].line, pieces[at].start)
+      and pieces[at - 1].index < pieces[at].index
       and (at == first + 1 or pieces[at - 1].start < pieces[at].start)
   }
 }
 
-// The height of the lowest piece at x.
-spec fn lowest(pieces: [Piece], x: Int) -> Int {
-  claim every piece in pieces { result <= height(piece.line, x) }
-  claim pieces.is_empty() or any piece in pieces { result == height(piece.line, x) }
-
-  last = pieces.last() else return 0
-  if pieces.size == 1 { return height(last.line, x) }
-  min(lowest(pieces[..pieces.size - 1], x), height(last.line, x))
+// Whether some piece is below this line at x, or ties with it and came no later.
+spec fn is_beaten(line: Line, index: Int, pieces: [Piece], x: Int) -> Bool {
+  any piece in pieces {
+    height(piece.line, x) < height(line, x)
+      or (height(piece.line, x) == height(line, x) and piece.index <= index)
+  }
 }
 
 // Until the second piece starts, none of those up to `last` is below the first.
@@ -114,7 +116,10 @@ proof fn first_is_lowest(pieces: [Piece], first: Size, x: Int, last: Int) {
   require Int.min_value() <= x <= Int.max_value()
   require first + 1 == pieces.size or x < pieces[first + 1].start
   claim last == first or x < pieces[last].start
-  claim every at in first..=last { height(pieces[first].line, x) <= height(pieces[at].line, x) }
+  claim every at in first..=last {
+    height(pieces[first].line, x) <= height(pieces[at].line, x)
+      and pieces[first].index <= pieces[at].index
+  }
 
   if last > first { first_is_lowest(pieces, first, x, last - 1) }
 }
