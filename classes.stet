@@ -6,7 +6,7 @@
 // each one, which takes a single pass to solve. A binary search then finds the penalty at which the
 // cheapest choice has the allowed number of classes.
 
-part proofs/classes
+part proofs/classes, proofs/search
 
 import ./envelope { Envelope, Line }
 import ./padding { holds_all, is_least, is_rising, padded, padded_size, padding_with }
@@ -106,6 +106,7 @@ fn Histogram.class_size(self, from: Size, to: Size) -> i128 {
 
 fn Histogram.cheapest_prefixes(self, penalty: i128) -> Prefixes {
   claim result.penalty == penalty and has_no_shortcut(self, result.costs, penalty, @lengths.size)
+  claim is_solved(self, result.costs, result.class_counts, penalty, @lengths.size)
 
   var costs: List<i128> = [0], class_counts: List<Size> = [0]
 
@@ -115,6 +116,7 @@ fn Histogram.cheapest_prefixes(self, penalty: i128) -> Prefixes {
   var cuts = Envelope.new(Line { intercept: 0, descent: 0 })
   for at, length in @lengths {
     invariant has_no_shortcut(self, costs, penalty, at)
+    invariant is_solved(self, costs, class_counts, penalty, at)
     invariant cuts.reached == if at == 0 { 0 } else { @lengths[at - 1] }
     invariant cuts.lines.size == at + 1 and every cut in 0..=at {
       cuts.lines[cut].intercept == costs[cut] and cuts.lines[cut].descent == @items_before[cut]
@@ -126,6 +128,14 @@ fn Histogram.cheapest_prefixes(self, penalty: i128) -> Prefixes {
     // The lowest line is the cheapest place to start the last class.
     prove every cut in 0..=at {
       cost <= costs[cut] + size_between(self, cut, at + 1) + penalty
+    }
+
+    prove every cut in 0..from {
+      cost < costs[cut] + size_between(self, cut, at + 1) + penalty
+    }
+
+    prove from == last_start(self, penalty, at + 1) by {
+      last_start_is_best(self, penalty, from, at + 1)
     }
 
     costs.push(cost)
