@@ -150,19 +150,29 @@ fn Histogram.cheapest_prefixes(self, penalty: i128) -> Prefixes {
 // since each added class saves a whole number, and no more than the class before it did.
 fn Histogram.penalty_for(self, limit: Int) -> i128 {
   require limit >= 1
-  claim result >= 0
+  proved require limit < @lengths.size
+  claim result >= 0 and is_cheapest_count(self, result, @lengths.size, limit)
 
   end = @lengths.size
 
   // For the same reason, the class after the last one allowed can't save as much as `enough`.
   var too_low: i128 = 0, enough = @class_size(0, end) / limit + 1
+  proof free_classes_are_all_used(self, end)
+  proof cost_is_bounded(self, enough, end)
+  prove enough * limit > size_between(self, 0, end)
   while enough - too_low > 1 {
+    invariant 0 <= too_low < enough
+    invariant fewest_classes(self, enough, end) <= limit < fewest_classes(self, too_low, end)
+
     penalty = too_low + (enough - too_low) / 2
     class_count = @cheapest_prefixes(penalty).class_counts[end]
+    proof fewest_is_cheapest(self, penalty, end)
     if class_count == limit { return penalty }
     if class_count < limit { enough = penalty } else { too_low = penalty }
   }
 
+  proof stays_cheapest(self, too_low, end)
+  proof no_count_is_skipped(self, enough, end, fewest_classes(self, too_low, end), end, limit)
   enough
 }
 
