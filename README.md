@@ -50,7 +50,7 @@ These hold for every call that returns.
 - No batch is empty, or has a count times padded length that's over the budget.
 - No item is longer than its batch's padded length, and there are at most `max_classes` of those.
 - Each item is in exactly one batch, or else is listed once as oversized, which happens exactly when it's longer than the budget.
-- `padding` is the batches' real padding.
+- `padding` is the batches' real padding, and no other choice of at most `max_classes` lengths needs less.
 - Batches are filled: no other way of batching the items, each at the same padded length, keeps to the budget in fewer steps.
 - The batches go from the costliest down. Their number is a multiple of the workers, unless each holds a single item.
 - `steps` gives each batch out exactly once, and so does `batch_indexes` over all the workers. They agree on which worker runs it, and in which step.
@@ -58,8 +58,6 @@ These hold for every call that returns.
 - `restore` puts each result at its own item's position. That's proved for Text results, and the code is the same for any type.
 - `plan` and `restore` fail only for the reasons above.
 
-**Checked on every call:** no other choice of at most `max_classes` lengths needs less padding. The search's answer is compared with a floor that every choice is proved to be at or above, and `plan` would panic rather than return a worse one.
-
 **Only tested:**
-- That the search always meets that floor, and that nothing else panics or overflows. The padding is compared with every possible choice on small inputs, and with the textbook method on larger ones.
+- That nothing panics or overflows.
 - `waste`.

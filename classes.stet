@@ -30,6 +30,7 @@ pub fn choose(lengths: [Int], limit: Int) -> List<Int> {
   proved require every length in lengths { length >= 0 }
   claim result.size <= limit and is_rising(result) and holds_all(result, lengths)
   claim every chosen in result { lengths.has(chosen) }
+  claim result.size == limit or every length in lengths { result.has(length) }
   claim is_least(padding_with(result, lengths), lengths, limit)
 
   sorted = lengths.sorted()
@@ -40,15 +41,10 @@ pub fn choose(lengths: [Int], limit: Int) -> List<Int> {
   }
 
   prefixes = histogram.cheapest_prefixes(histogram.penalty_for(limit))
-  chosen = histogram.trace_back(prefixes, limit)
+  chosen = histogram.trace_back(prefixes, limit, proof_only(sorted))
 
-  // No choice within the limit can go below this floor, so one that meets it is the best. That the
-  // search always meets it isn't proved.
-  floor = prefixes.costs[histogram.lengths.size] - prefixes.penalty * limit
-  if chosen.size > limit or measure(chosen, sorted) > floor {
-    panic("the search missed the least padding")
-  }
-
+  // No choice within the limit can go below this floor, and the chosen lengths meet it.
+  spec floor = prefixes.costs[histogram.lengths.size] - prefixes.penalty * limit
   prove every choice: List<Int> {
     if choice.size <= limit and holds_all(choice, lengths) { floor <= padded_size(choice, sorted) }
   } by {
@@ -56,19 +52,6 @@ pub fn choose(lengths: [Int], limit: Int) -> List<Int> {
   }
 
   chosen
-}
-
-// Adds up the items' padded lengths.
-fn measure(chosen: [Int], sorted: [Int]) -> i128 {
-  claim holds_all(chosen, sorted) and result >= padded_size(chosen, sorted)
-
-  var total: i128 = 0, class: Size = 0
-  for length in sorted {
-    while chosen[class] < length { class += 1 }
-    total += chosen[class]
-  }
-
-  total
 }
 
 fn Histogram.of_sorted(sorted: [Int]) -> Histogram {
@@ -179,18 +162,44 @@ fn Histogram.penalty_for(self, limit: Int) -> i128 {
 // Returns the lengths of a cheapest choice that has exactly `limit` classes, though others may tie
 // with fewer or more. Going back from the end, it takes each time the nearest cut that keeps the
 // cost lowest and doesn't need more classes than are left.
-fn Histogram.trace_back(self, prefixes: Prefixes, limit: Int) -> List<Int> {
+fn Histogram.trace_back(
+  self,
+  prefixes: Prefixes,
+  limit: Int,
+  sorted: ProofOnly<[Int]>,
+) -> List<Int> {
+  spec penalty = prefixes.penalty
+  spec end = @lengths.size
+
+  proved require describes(self, sorted) and sorted.is_sorted()
+  proved require is_solved(self, prefixes.costs, prefixes.class_counts, penalty, end)
+  proved require is_cheapest_count(self, penalty, end, limit)
   claim is_rising(result) and every length in result { @lengths.has(length) }
+  claim result.size == limit and holds_all(result, sorted)
+  claim padded_size(result, sorted) <= prefixes.costs[end] - penalty * limit
 
   var chosen = List<Int>(), to = @lengths.size
   for from in reverse 0..@lengths.size {
+    spec left = limit - chosen.size
+    spec size = prefixes.costs[end] - prefixes.costs[to] - penalty * chosen.size
+
     invariant from <= to <= @lengths.size and is_rising(chosen.reversed())
     invariant every length in chosen {
       @lengths.has(length) and to < @lengths.size and length >= @lengths[to]
     }
 
+    // The classes that are left can be used exactly, and no cut that would do so has been passed.
+    invariant is_cheapest_count(self, penalty, to, left)
+    invariant to == 0 or cheapest_start(self, penalty, to, left) < from
+    invariant pads_within(self, sorted, chosen, to, size)
+
+    spec start = cheapest_start(self, penalty, to, left)
+    proof none_has_fewer(self, penalty, start, left - 1)
+
     cost = prefixes.costs[from] + @class_size(from, to) + prefixes.penalty
     if cost == prefixes.costs[to] and prefixes.class_counts[from] < limit - chosen.size {
+      proof no_count_is_skipped(self, penalty, start, left - 1, from, left - 1)
+      proof class_pads_within(self, sorted, chosen, from, to, size)
       chosen.push(@lengths[to - 1])
       to = from
     }

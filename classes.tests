@@ -50,13 +50,19 @@ test "no choice at all beats it, for up to two items of each length below 6" {
   }
 }
 
-// The textbook method, which tries every place for the last class, one class at a time.
 fn plain_least_padding(lengths: [Int], limit: Int) -> i128 {
+  plain_least_paddings(lengths, limit)[limit - 1]
+}
+
+// The textbook method, which tries every place for the last class, one class at a time. It returns
+// the least padding for each number of classes from 1 to `limit`.
+fn plain_least_paddings(lengths: [Int], limit: Int) -> List<i128> {
   sorted = lengths.sorted()
   var least = List.filled_by(
     sorted.size + 1,
     end => sorted[..end].sum(length => i128(sorted[end - 1] - length)),
   )
+  var paddings: List<i128> = [least[sorted.size]]
   for _ in 1..limit {
     for end in reverse 1..least.size {
       var last_class: i128 = 0
@@ -65,9 +71,11 @@ fn plain_least_padding(lengths: [Int], limit: Int) -> i128 {
         least[end] = min(least[end], least[start] + last_class)
       }
     }
+
+    paddings.push(least[sorted.size])
   }
 
-  least[sorted.size]
+  paddings
 }
 
 type Length = Int where it >= 0
@@ -93,9 +101,8 @@ test "it matches the textbook method on longer lists" {
   expect_least_padding(lengths, limit, plain_least_padding(lengths, limit))
 }
 
-// `choose` panics if its search misses the least padding, so this needs no model, and can try far
-// more cases. Gaps and counts of 1 or 2 make many choices tie.
-test "the search succeeds at every limit" {
+// Gaps and counts of 1 or 2 make many choices tie.
+test "it matches the textbook method at every limit" {
   set_time_limit(120s)
   var rng = random.new(each(0..300))
   var lengths = List<Int>(), length = rng.below(2)
@@ -106,5 +113,7 @@ test "the search succeeds at every limit" {
     length += rng.between(1, widest_gap)
   }
 
-  for limit in 1..=distinct_count { expect choose(lengths, limit).size == limit }
+  for at, least in plain_least_paddings(lengths, distinct_count) {
+    expect_least_padding(lengths, at + 1, least)
+  }
 }

@@ -114,3 +114,55 @@ proof fn one_length(histogram: Histogram, sorted: [Int], choice: [Int], cut: Int
   prove sorted[start] == histogram.lengths[cut]
   prove padded_size(choice, sorted[start..end]) == (end - start) * length
 }
+
+// Whether any choice that includes these lengths pads the items after a cut to at most this size.
+spec fn pads_within(
+  histogram: Histogram,
+  sorted: [Int],
+  chosen: [Int],
+  cut: Int,
+  size: Int,
+) -> Bool {
+  require 0 <= cut <= histogram.lengths.size, histogram.items_before[cut] <= sorted.size
+
+  every choice: List<Int> {
+    if every length in chosen { choice.has(length) } {
+      holds_all(choice, sorted[histogram.items_before[cut]..])
+        and padded_size(choice, sorted[histogram.items_before[cut]..]) <= size
+    }
+  }
+}
+
+proof fn class_pads_within(
+  histogram: Histogram,
+  sorted: [Int],
+  chosen: [Int],
+  from: Int,
+  to: Int,
+  size: Int,
+) {
+  require describes(histogram, sorted), sorted.is_sorted(), 0 <= from < to <= histogram.lengths.size
+  require pads_within(histogram, sorted, chosen, to, size)
+
+  spec length = histogram.lengths[to - 1]
+  claim pads_within(
+    histogram,
+    sorted,
+    chosen + [length],
+    from,
+    size + size_between(histogram, from, to),
+  )
+
+  start = histogram.items_before[from]
+  end = histogram.items_before[to]
+  prove sorted[end - 1] == length
+  prove every item in sorted[start..end] { item <= length }
+  prove every choice: List<Int> {
+    if choice.has(length) {
+      holds_all(choice, sorted[start..end])
+        and padded_size(choice, sorted[start..end]) <= (end - start) * length
+    }
+  } by {
+    sum_bounds(sorted[start..end], item => padded(choice, item), Int.min_value(), length)
+  }
+}

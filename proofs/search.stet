@@ -314,3 +314,15 @@ proof fn cost_is_bounded(histogram: Histogram, penalty: Int, to: Int) {
   prove size_between(histogram, start, to) >= 0
   if start > 0 { cost_is_bounded(histogram, penalty, start) }
 }
+
+proof fn none_has_fewer(histogram: Histogram, penalty: Int, to: Int, count: Int) {
+  require 0 <= to <= histogram.lengths.size, is_cheapest_count(histogram, penalty, to, count)
+  claim fewest_classes(histogram, penalty, to) <= count
+  decreases to
+
+  if to > 0 {
+    from = cheapest_start(histogram, penalty, to, count)
+    none_has_fewer(histogram, penalty, from, count - 1)
+    saving_a_class_costs_one(histogram, penalty, from, to)
+  }
+}
