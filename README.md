@@ -46,7 +46,7 @@ Every worker gets the same number of batches. The exception is when each batch i
 A million clips take about 0.3 s to plan with 30 classes, and 0.7 s with 10,000. The slowest million that we've tried, with distinct lengths that span all of Int's range, take about 4 s. Memory grows with the items, and not with the classes or the workers.
 
 ## What's proved
-These hold for every call that returns.
+- `plan` always ends, and never panics or overflows, so all valid input gets a plan.
 - No batch is empty, or has a count times padded length that's over the budget.
 - No item is longer than its batch's padded length, and there are at most `max_classes` of those.
 - Each item is in exactly one batch, or else is listed once as oversized, which happens exactly when it's longer than the budget.
@@ -59,5 +59,5 @@ These hold for every call that returns.
 - `plan` and `restore` fail only for the reasons above.
 
 **Only tested:**
-- That nothing panics or overflows.
+- That the methods of a Plan never panic.
 - `waste`.

@@ -61,7 +61,9 @@ pub type Plan {
 
 // Plans the batches for items with these lengths. The same arguments always give the same plan.
 pub fn plan(lengths: [Int], settings: Settings) -> Plan fails Problem {
-  // Only bad input is refused.
+  // Only bad input is refused, and all other input gets a plan.
+  claim never panics
+  claim terminates
   claim fails
     == (settings.budget < 1
       or settings.max_classes < 1
@@ -127,6 +129,7 @@ pub fn plan(lengths: [Int], settings: Settings) -> Plan fails Problem {
   if lengths.find_where(length => length < 0) is some(position) { fail :negative_length(position) }
 
   (fitting, oversized) = separate(lengths, budget)
+  prove every at in 0..fitting.size { fitting[at] < lengths.size }
   fitting_lengths = fitting.map(position => lengths[position])
   padded_lengths = classes.choose(fitting_lengths, settings.max_classes)
   filled = filling.fill(lengths, fitting, padded_lengths, budget)
@@ -177,12 +180,30 @@ fn separate(lengths: [Int], budget: Int) -> (List<Size>, List<Size>) {
 }
 
 fn padding_of(batches: [Batch], lengths: [Int]) -> i128 {
-  proved require are_within(batches, lengths.size)
-  claim result == padding_in(batches, lengths)
+  proved require every batch in batches {
+    fits(batch, Int.max_value()) and holds_items(batch, lengths)
+  }
 
-  batches.sum(
-    batch => batch.positions.sum(position => i128(batch.padded_length - lengths[position]))
-  )
+  claim never panics
+  claim result == padding_in(batches, lengths) and 0 <= result <= cost_in(batches)
+
+  var padding: i128 = 0
+  for index, batch in batches {
+    invariant padding == padding_in(batches[..index], lengths)
+    invariant 0 <= padding <= cost_in(batches[..index]) <= index * Int.max_value()
+
+    spec before = padding
+    for at, position in batch.positions {
+      invariant padding
+        == before
+          + batch.positions[..at].sum(item => batch.padded_length - (lengths.get(item) else 0))
+      invariant before <= padding <= before + at * batch.padded_length
+
+      padding += batch.padded_length - lengths[position]
+    }
+  }
+
+  padding
 }
 
 // The share of the batches' cost that's padding, from 0 to 1. It's 0 if they cost nothing.
@@ -343,6 +364,8 @@ pub spec fn padding_in(batches: [Batch], lengths: [Int]) -> Int {
     batch => batch.positions.sum(position => batch.padded_length - (lengths.get(position) else 0))
   )
 }
+
+pub spec fn cost_in(batches: [Batch]) -> Int { batches.sum(batch => cost_of(batch)) }
 
 // The total cost of the batches at these indexes.
 pub spec fn load_of(batches: [Batch], indexes: [Size]) -> Int {

@@ -11,6 +11,9 @@ part proofs/classes, proofs/search
 import ./envelope { Envelope, Line }
 import ./padding { holds_all, is_least, is_rising, padded, padded_size, padding_with }
 
+// The items' padded size is below this, since their number is a Size and each length is an Int.
+const max_size: i128 = 1 << 119
+
 // The distinct lengths in rising order. Cut i lies just before lengths[i], and the last cut is
 // after them all.
 type Histogram { lengths: List<Int>, items_before: List<Size> }
@@ -28,6 +31,7 @@ type Prefixes { penalty: i128, costs: List<i128>, class_counts: List<Size> }
 pub fn choose(lengths: [Int], limit: Int) -> List<Int> {
   require limit >= 1
   proved require every length in lengths { length >= 0 }
+  claim never panics
   claim result.size <= limit and is_rising(result) and holds_all(result, lengths)
   claim every chosen in result { lengths.has(chosen) }
   claim result.size == limit or every length in lengths { result.has(length) }
@@ -88,6 +92,8 @@ fn Histogram.class_size(self, from: Size, to: Size) -> i128 {
 }
 
 fn Histogram.cheapest_prefixes(self, penalty: i128) -> Prefixes {
+  proved require 0 <= penalty <= max_size + 1
+  claim never panics
   claim result.penalty == penalty and has_no_shortcut(self, result.costs, penalty, @lengths.size)
   claim is_solved(self, result.costs, result.class_counts, penalty, @lengths.size)
 
@@ -106,6 +112,7 @@ fn Histogram.cheapest_prefixes(self, penalty: i128) -> Prefixes {
     }
 
     from = cuts.lowest_at(length)
+    proof cost_is_in_range(self, penalty, from, at + 1)
     cost = costs[from] + @class_size(from, at + 1) + penalty
 
     // The lowest line is the cheapest place to start the last class.
@@ -134,7 +141,8 @@ fn Histogram.cheapest_prefixes(self, penalty: i128) -> Prefixes {
 fn Histogram.penalty_for(self, limit: Int) -> i128 {
   require limit >= 1
   proved require limit < @lengths.size
-  claim result >= 0 and is_cheapest_count(self, result, @lengths.size, limit)
+  claim never panics
+  claim 0 <= result <= max_size + 1 and is_cheapest_count(self, result, @lengths.size, limit)
 
   end = @lengths.size
 
@@ -144,7 +152,7 @@ fn Histogram.penalty_for(self, limit: Int) -> i128 {
   proof cost_is_bounded(self, enough, end)
   prove enough * limit > size_between(self, 0, end)
   while enough - too_low > 1 {
-    invariant 0 <= too_low < enough
+    invariant 0 <= too_low < enough <= max_size + 1
     invariant fewest_classes(self, enough, end) <= limit < fewest_classes(self, too_low, end)
 
     penalty = too_low + (enough - too_low) / 2
@@ -173,7 +181,8 @@ fn Histogram.trace_back(
 
   proved require describes(self, sorted) and sorted.is_sorted()
   proved require is_solved(self, prefixes.costs, prefixes.class_counts, penalty, end)
-  proved require is_cheapest_count(self, penalty, end, limit)
+  proved require 0 <= penalty <= max_size + 1 and is_cheapest_count(self, penalty, end, limit)
+  claim never panics
   claim is_rising(result) and every length in result { @lengths.has(length) }
   claim result.size == limit and holds_all(result, sorted)
   claim padded_size(result, sorted) <= prefixes.costs[end] - penalty * limit
@@ -195,6 +204,7 @@ fn Histogram.trace_back(
 
     spec start = cheapest_start(self, penalty, to, left)
     proof none_has_fewer(self, penalty, start, left - 1)
+    proof cost_is_in_range(self, penalty, from, to)
 
     cost = prefixes.costs[from] + @class_size(from, to) + prefixes.penalty
     if cost == prefixes.costs[to] and prefixes.class_counts[from] < limit - chosen.size {

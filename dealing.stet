@@ -1,13 +1,15 @@
 // Orders batches so that they can be dealt to workers like cards. Each round of the deal is a step,
 // whose batches run at the same time.
 
-import ./filling { Batch, can_split, cost_of, fits, is_part, times_in }
+import ./filling { Batch, can_split, cost_of, fits, is_part, items_in, times_in }
 
 // A step lasts as long as its costliest batch, so going from the costliest down takes the least
 // time. If the last step would leave workers idle, batches are split to give each of them one.
 pub fn deal(take batches: List<Batch>, workers: Int) -> List<Batch> {
   require workers >= 1
   proved require every batch in batches { fits(batch, Int.max_value()) }
+  proved require items_in(batches) <= Int.max_value()
+  claim never panics
   claim is_costliest_first(result)
   claim result.size.ceil_div(workers) == (old batches.size).ceil_div(workers)
   claim result.size % workers == 0 or every batch in result { batch.positions.size == 1 }
@@ -30,13 +32,22 @@ pub fn deal(take batches: List<Batch>, workers: Int) -> List<Batch> {
 // into a later step, and make the whole take longer, so that's only done if they have too few
 // items.
 fn first_to_split(batches: [Batch], workers: Int, idle: Int) -> Size {
-  proved require workers >= 1
+  proved require workers >= 1 and every batch in batches { batch.positions.size > 0 }
+  proved require items_in(batches) <= Int.max_value()
+  claim never panics
   claim result == 0 or (result <= batches.size and spare_in(batches[result..]) >= idle)
 
   var first = batches.size - batches.size % workers
+  prove every count in 0..=batches.size - first {
+    0 <= batches[first..][..count].sum(batch => batch.positions.size - 1) <= Int.max_value()
+  }
+
   var spare_items = batches[first..].sum(batch => batch.positions.size - 1)
   while spare_items < idle and first > 0 {
+    invariant first <= batches.size and spare_items == spare_in(batches[first..])
+
     first -= 1
+    prove spare_items + batches[first].positions.size - 1 <= items_in(batches)
     spare_items += batches[first].positions.size - 1
   }
 
@@ -54,7 +65,8 @@ fn costliest_first(take batches: List<Batch>) -> List<Batch> {
 // Returns how many workers share each batch. Each idle worker in turn joins the batch whose parts
 // cost the most, unless every part is a single item.
 fn part_counts(batches: [Batch], idle: Int) -> List<Size> {
-  proved require idle >= 0 and every batch in batches { batch.positions.size > 0 }
+  proved require idle >= 0 and every batch in batches { fits(batch, Int.max_value()) }
+  claim never panics
   claim result.size == batches.size
     and every index, batch in batches { can_split(batch, result[index]) }
   claim result.sum() == batches.size + idle

@@ -4,6 +4,9 @@
 
 pub data Line { intercept: i128, descent: Size }
 
+// Whether its intercept is small enough that the difference of two can't overflow.
+pub spec fn is_in_range(line: Line) -> Bool { -(1 << 125) <= line.intercept <= 1 << 125 }
+
 pub spec fn height(line: Line, x: Int) -> Int { line.intercept - line.descent * x }
 
 // A line is the lowest from its `start` until the next piece's. Its `index` is the number of lines
@@ -20,12 +23,14 @@ pub type Envelope {
 }
   claim @first < @pieces.size and @pieces[@pieces.size - 1].index == @lines.size - 1
   claim are_from(@pieces, @lines) and are_in_order(@pieces, @first)
+  claim every index, line in @lines { is_in_range(line) and index <= line.descent }
   // No line that was dropped is needed, at any point that's still to come.
   claim every x: Int {
     every index, line in @lines { x < @reached or is_beaten(line, index, @pieces[@first..], x) }
   }
 
 pub fn Envelope.new(line: Line) -> Envelope {
+  proved require is_in_range(line)
   claim result.lines == [line] and result.reached == 0
 
   pieces: List<Piece> = [Piece { line, index: 0, start: 0 }]
@@ -34,7 +39,8 @@ pub fn Envelope.new(line: Line) -> Envelope {
 
 // Adds a line, and drops the pieces that it hides.
 pub fn Envelope.add(edit self, line: Line) {
-  proved require every earlier in @lines { earlier.descent < line.descent }
+  proved require is_in_range(line) and every earlier in @lines { earlier.descent < line.descent }
+  claim never panics
   claim @lines == old @lines + [line] and @reached == old @reached
 
   index = @pieces[@pieces.size - 1].index + 1
@@ -77,7 +83,8 @@ pub fn Envelope.lowest_at(edit self, x: Int) -> Size {
 
 // Returns the first whole x at which the steeper line is strictly below the other.
 fn first_point_below(steeper: Line, other: Line) -> i128 {
-  proved require steeper.descent > other.descent
+  proved require steeper.descent > other.descent and is_in_range(steeper) and is_in_range(other)
+  claim never panics
   claim takes_over(steeper, other, result)
 
   (steeper.intercept - other.intercept).floor_div(steeper.descent - other.descent) + 1

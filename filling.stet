@@ -2,7 +2,7 @@
 
 part proofs/filling
 
-import ./padding { is_rising, padded }
+import ./padding { holds, is_rising, padded }
 
 pub data Batch {
   // The length that each of its items is padded to.
@@ -19,12 +19,15 @@ pub fn Batch.cost(self) -> Int { @positions.size * @padded_length }
 pub fn fill(lengths: [Int], positions: [Size], padded_lengths: [Int], budget: Int) -> List<Batch> {
   proved require is_rising(padded_lengths)
     and every length in padded_lengths { 0 <= length <= budget }
+  proved require are_held(lengths, positions, padded_lengths)
+  claim never panics
   claim every batch in result {
     fits(batch, budget) and is_padded_right(batch, lengths, padded_lengths)
   }
 
   claim every position: Size { times_in(result, position) == positions.count_of(position) }
   claim result.size == batches_needed(lengths, positions, padded_lengths, budget)
+  claim items_in(result) == positions.size by { items_add_up(result, positions) }
 
   classes = group(lengths, positions, padded_lengths)
   part_counts = classes.map(class => fewest_parts(class, budget))
@@ -36,7 +39,8 @@ pub fn fill(lengths: [Int], positions: [Size], padded_lengths: [Int], budget: In
 
 // Makes one batch for each class, however large.
 fn group(lengths: [Int], positions: [Size], padded_lengths: [Int]) -> List<Batch> {
-  proved require is_rising(padded_lengths)
+  proved require is_rising(padded_lengths) and are_held(lengths, positions, padded_lengths)
+  claim never panics
   claim result.size == padded_lengths.size and every index, class in result {
     class.padded_length == padded_lengths[index] and is_padded_right(class, lengths, padded_lengths)
   }
@@ -125,6 +129,8 @@ pub spec fn times_in(batches: [Batch], position: Size) -> Int {
   batches.sum(batch => batch.positions.count_of(position))
 }
 
+pub spec fn items_in(batches: [Batch]) -> Int { batches.sum(batch => batch.positions.size) }
+
 pub spec fn cost_of(batch: Batch) -> Int { batch.positions.size * batch.padded_length }
 
 pub spec fn fits(batch: Batch, budget: Int) -> Bool {
@@ -135,6 +141,13 @@ pub spec fn fits(batch: Batch, budget: Int) -> Bool {
 pub spec fn is_padded_right(batch: Batch, lengths: [Int], padded_lengths: [Int]) -> Bool {
   every position in batch.positions {
     position < lengths.size and batch.padded_length == padded(padded_lengths, lengths[position])
+  }
+}
+
+// Whether there's an item at each position, and a padded length that holds it.
+pub spec fn are_held(lengths: [Int], positions: [Size], padded_lengths: [Int]) -> Bool {
+  every position in positions {
+    position < lengths.size and holds(padded_lengths, lengths[position])
   }
 }
 

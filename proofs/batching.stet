@@ -2,9 +2,9 @@
 
 part of batching
 
-spec fn are_within(batches: [Batch], item_count: Int) -> Bool {
-  every batch in batches {
-    every position in batch.positions { position < item_count }
+spec fn holds_items(batch: Batch, lengths: [Int]) -> Bool {
+  every position in batch.positions {
+    position < lengths.size and 0 <= lengths[position] <= batch.padded_length
   }
 }
 

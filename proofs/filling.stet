@@ -60,6 +60,8 @@ pub proof fn joined_has_each(batches: [Batch]) {
     batches.flat_map(batch => batch.positions).count_of(position) == times_in(batches, position)
   }
 
+  claim batches.flat_map(batch => batch.positions).size == items_in(batches)
+
   if batches.size > 0 { joined_has_each(batches[..batches.size - 1]) }
 }
 
@@ -94,4 +96,14 @@ proof fn classes_are_apart(batches: [Batch], choice: [Int]) {
     prove batches.count(batch => choice.has(batch.padded_length))
       == batches.count(batch => earlier.has(batch.padded_length)) + count_at(batches, last)
   }
+}
+
+proof fn items_add_up(batches: [Batch], positions: [Size]) {
+  require every position: Size { times_in(batches, position) == positions.count_of(position) }
+  claim items_in(batches) == positions.size
+
+  joined_has_each(batches)
+  joined = batches.flat_map(batch => batch.positions)
+  prove is_permutation(joined, positions)
+  prove joined.size == items_in(batches)
 }

@@ -326,3 +326,12 @@ proof fn none_has_fewer(histogram: Histogram, penalty: Int, to: Int, count: Int)
     saving_a_class_costs_one(histogram, penalty, from, to)
   }
 }
+
+// Costs are far too small to overflow an i128.
+proof fn cost_is_in_range(histogram: Histogram, penalty: Int, from: Int, to: Int) {
+  require 0 <= from < to <= histogram.lengths.size, 0 <= penalty <= max_size + 1
+  claim 0 <= size_between(histogram, from, to) <= max_size
+  claim 0 <= least_cost(histogram, penalty, from) <= 2 * max_size + 1
+
+  if from > 0 { cost_is_bounded(histogram, penalty, from) }
+}
