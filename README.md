@@ -56,8 +56,9 @@ A million clips take about 0.3 s to plan with 30 classes, and 0.7 s with 10,000.
 - `steps` gives each batch out exactly once, and so does `batch_indexes` over all the workers. They agree on which worker runs it, and in which step.
 - No worker's total cost is above another's by more than the costliest batch.
 - `restore` puts each result at its own item's position. That's proved for Text results, and the code is the same for any type.
+- `waste` is the padding divided by the batches' cost.
+- No method of a Plan panics, unless `batch_indexes` is given a worker that doesn't exist.
 - `plan` and `restore` fail only for the reasons above.
 
 **Only tested:**
-- That the methods of a Plan never panic.
-- `waste`.
+- That `waste` is still from 0 to 1 after rounding.

@@ -58,6 +58,7 @@ pub type Plan {
   }
   claim @workers >= 1 and is_costliest_first(@batches)
   claim every batch in @batches { fits(batch, Int.max_value()) }
+  claim 0 <= @padding <= cost_in(@batches)
 
 // Plans the batches for items with these lengths. The same arguments always give the same plan.
 pub fn plan(lengths: [Int], settings: Settings) -> Plan fails Problem {
@@ -208,13 +209,30 @@ fn padding_of(batches: [Batch], lengths: [Int]) -> i128 {
 
 // The share of the batches' cost that's padding, from 0 to 1. It's 0 if they cost nothing.
 pub fn Plan.waste(self) -> F64 {
+  claim never panics
+  claim if cost_in(@batches) == 0 {
+    result == 0.0
+  } else {
+    identical(result, F64(@padding) / F64(cost_in(@batches)))
+  }
+
+  // The padding is at most the cost, but the prover can't follow that through an i128's rounding.
+  tested claim 0.0 <= result <= 1.0
+
+  prove every count in 0..=@batches.size {
+    0 <= cost_in(@batches[..count]) <= count * Int.max_value()
+  }
+
   cost = @batches.sum(batch => i128(batch.cost()))
+  prove cost == cost_in(@batches)
   if cost == 0 { 0.0 } else { F64(@padding) / F64(cost) }
 }
 
 // The batches that run at the same time, step by step. Each step has them in the order of their
 // workers.
 pub fn Plan.steps(self) -> List<[Batch]> {
+  claim never panics
+
   // Each batch is in exactly one step, and only the last step can be short.
   claim result.flat_map(step => step) == @batches
   claim result.size == @batches.size.ceil_div(@workers)
@@ -230,6 +248,8 @@ pub fn Plan.steps(self) -> List<[Batch]> {
 // The indexes in `batches` of one worker's batches, step by step. Workers are numbered from 0.
 pub fn Plan.batch_indexes(self, worker: Int) -> List<Size> {
   require 0 <= worker < @workers
+
+  claim never panics
 
   // Each batch goes to exactly one worker, once, and there are no other indexes.
   claim every index: Size {
@@ -282,6 +302,7 @@ pub fn Plan.restore<T: Owned>(
   take results: List<List<T>>,
   take oversized_results: List<T> = [],
 ) -> List<T> fails Mismatch {
+  claim never panics
   claim succeeds
     == (old results.size == @batches.size
       and (every index, batch in @batches { (old results)[index].size == batch.positions.size })
@@ -313,10 +334,16 @@ pub fn Plan.restore<T: Owned>(
       are_placed(slots, @batches[earlier].positions, (old results)[earlier])
     }
 
+    invariant slots.size == @item_count and every position in 0..slots.size {
+      times_in(@batches[..index], position) == 0 or slots[position] is not none
+    }
+
     place(edit slots, @batches[index].positions, values)
   }
 
   place(edit slots, @oversized, oversized_results)
+
+  prove every position in 0..slots.size { slots[position] is not none }
 
   var restored = List<T>()
   spec placed = slots
@@ -334,6 +361,7 @@ fn place<T: Owned>(edit slots: [T?], positions: [Size], take values: List<T>) {
   proved require values.size == positions.size
     and every position in positions { positions.count_of(position) == 1 }
   claim are_placed(slots, positions, old values)
+  claim every position in positions { slots[position] is not none }
   claim every other in 0..slots.size {
     positions.has(other) or identical(slots[other], (old slots)[other])
   }
