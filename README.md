@@ -48,7 +48,8 @@ A million clips take about 0.3 s to plan with 30 classes, and 0.7 s with 10,000.
 ## What's proved
 - `plan` always ends, and never panics or overflows, so all valid input gets a plan.
 - No batch is empty, or has a count times padded length that's over the budget.
-- No item is longer than its batch's padded length, and there are at most `max_classes` of those.
+- Each item is padded to the shortest of `padded_lengths` that holds it. There are at most `max_classes` of those, and each is the length of an item.
+- `padded_lengths`, `oversized` and each batch's `positions` are in rising order.
 - Each item is in exactly one batch, or else is listed once as oversized, which happens exactly when it's longer than the budget.
 - `padding` is the batches' real padding, and no other choice of at most `max_classes` lengths needs less.
 - Batches are filled: no other way of batching the items, each at the same padded length, keeps to the budget in fewer steps.

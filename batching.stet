@@ -91,6 +91,17 @@ pub fn plan(lengths: [Int], settings: Settings) -> Plan fails Problem {
     }
   }
 
+  // The padded lengths are those of items, and everything is listed in rising order.
+  claim if succeeds {
+    every length in result.padded_lengths { lengths.has(length) and length <= settings.budget }
+  }
+
+  claim if succeeds {
+    is_rising(result.padded_lengths)
+      and is_rising(result.oversized)
+      and every batch in result.batches { is_rising(batch.positions) }
+  }
+
   // The reported padding is the batches' own, and no allowed choice of lengths needs less.
   claim if succeeds { result.padded_lengths.size <= settings.max_classes }
   claim if succeeds { result.padding == padding_in(result.batches, lengths) }
@@ -170,6 +181,7 @@ fn separate(lengths: [Int], budget: Int) -> (List<Size>, List<Size>) {
   }
 
   claim every position in result.0 { position < lengths.size and lengths[position] <= budget }
+  claim is_rising(result.0) and is_rising(result.1)
   claim result.0.map(position => lengths[position]) == lengths.filter(length => length <= budget)
 
   var fitting = List<Size>(), oversized = List<Size>()

@@ -1,7 +1,7 @@
 // Orders batches so that they can be dealt to workers like cards. Each round of the deal is a step,
 // whose batches run at the same time.
 
-import ./filling { Batch, can_split, cost_of, fits, is_part, items_in, times_in }
+import ./filling { Batch, are_in_order, can_split, cost_of, fits, is_part, items_in, times_in }
 
 // A step lasts as long as its costliest batch, so going from the costliest down takes the least
 // time. If the last step would leave workers idle, batches are split to give each of them one.
@@ -13,6 +13,7 @@ pub fn deal(take batches: List<Batch>, workers: Int) -> List<Batch> {
   claim is_costliest_first(result)
   claim result.size.ceil_div(workers) == (old batches.size).ceil_div(workers)
   claim result.size % workers == 0 or every batch in result { batch.positions.size == 1 }
+  claim if are_in_order(old batches) { are_in_order(result) }
   claim every part in result {
     any batch in old batches { is_part(part, batch, 1) }
   }

@@ -26,6 +26,7 @@ pub fn fill(lengths: [Int], positions: [Size], padded_lengths: [Int], budget: In
   }
 
   claim every position: Size { times_in(result, position) == positions.count_of(position) }
+  claim if is_rising(positions) { are_in_order(result) }
   claim result.size == batches_needed(lengths, positions, padded_lengths, budget)
   claim items_in(result) == positions.size by { items_add_up(result, positions) }
 
@@ -50,11 +51,19 @@ fn group(lengths: [Int], positions: [Size], padded_lengths: [Int]) -> List<Batch
     class.positions.size == class_size(lengths, positions, padded_lengths, padded_lengths[index])
   }
 
+  claim if is_rising(positions) { are_in_order(result) }
+
   var classes = padded_lengths.map(padded_length => Batch { padded_length, positions: [] })
   for at, position in positions {
     invariant classes.size == padded_lengths.size and every index, class in classes {
       class.positions.size
         == class_size(lengths, positions[..at], padded_lengths, padded_lengths[index])
+    }
+
+    invariant if is_rising(positions) {
+      are_in_order(classes) and every class in classes {
+        every earlier in class.positions { at == positions.size or earlier < positions[at] }
+      }
     }
 
     index = padded_lengths.partition_point(padded_length => padded_length < lengths[position])
@@ -84,6 +93,7 @@ pub fn split_all(batches: [Batch], part_counts: [Size]) -> List<Batch> {
   proved require part_counts.size == batches.size
   proved require every index, batch in batches { can_split(batch, part_counts[index]) }
   claim result.size == part_counts.sum()
+  claim if are_in_order(batches) { are_in_order(result) }
   claim every part in result {
     any index, batch in batches { is_part(part, batch, part_counts[index]) }
   }
@@ -100,6 +110,7 @@ pub fn split_all(batches: [Batch], part_counts: [Size]) -> List<Batch> {
 fn split(batch: Batch, part_count: Size) -> List<Batch> {
   proved require can_split(batch, part_count)
   claim result.size == part_count and every part in result { is_part(part, batch, part_count) }
+  claim if is_rising(batch.positions) { are_in_order(result) }
   claim every position: Size {
     times_in(result, position) == batch.positions.count_of(position)
   }
@@ -149,6 +160,11 @@ pub spec fn are_held(lengths: [Int], positions: [Size], padded_lengths: [Int]) -
   every position in positions {
     position < lengths.size and holds(padded_lengths, lengths[position])
   }
+}
+
+// Whether each one's items are in the caller's order.
+pub spec fn are_in_order(batches: [Batch]) -> Bool {
+  every batch in batches { is_rising(batch.positions) }
 }
 
 // Whether that many parts can hold all of its items, with none left empty.
