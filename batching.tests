@@ -210,3 +210,68 @@ test "plans with many batches keep the rules" {
     workers: rng.between(1, 9),
   })
 }
+
+// A slow version of the rules in NOTES.md for splitting classes and filling the last step. It gives
+// each batch's cost, from the costliest down.
+fn plain_costs(lengths: [Int], padded_lengths: [Int], settings: Settings) -> List<Int> {
+  var shapes = List<Shape>(), shorter = -1
+  for length in padded_lengths {
+    class = Shape { count: lengths.count(each => shorter < each <= length), length }
+    var part_count = 1
+    while class.parts(part_count)[0].cost() > settings.budget { part_count += 1 }
+    shapes.append(class.parts(part_count))
+    shorter = length
+  }
+
+  shapes.sort_by(shape => -shape.cost())
+  var idle = 0
+  while (shapes.size + idle) % settings.workers != 0 { idle += 1 }
+
+  // The last step's batches may be split, and as few of those before them as will do.
+  var first = shapes.size / settings.workers * settings.workers
+  while first > 0 and shapes[first..].sum(shape => shape.count) < shapes.size - first + idle {
+    first -= 1
+  }
+
+  var part_counts = List.filled(shapes.size, 1)
+  for _ in 0..idle {
+    var chosen: Int? = none, highest = -1
+    for index in first..shapes.size {
+      largest = shapes[index].parts(part_counts[index])[0]
+      if largest.count > 1 and largest.cost() > highest {
+        (chosen, highest) = (index, largest.cost())
+      }
+    }
+
+    if chosen is some(index) { part_counts[index] += 1 }
+  }
+
+  var parts = List<Shape>()
+  for index, shape in shapes { parts.append(shape.parts(part_counts[index])) }
+  parts.map(part => part.cost()).sorted().reversed()
+}
+
+data Shape { count: Int, length: Int }
+
+fn Shape.cost(self) -> Int { @count * @length }
+
+// Deals its items out one at a time, so the largest part comes first.
+fn Shape.parts(self, part_count: Size) -> List<Shape> {
+  var parts = List.filled(part_count, Shape { count: 0, length: @length })
+  for item in 0..@count { parts[item % part_count].count += 1 }
+  parts
+}
+
+test "batches are split as the plain version splits them" {
+  var rng = random.new(each(0..1000))
+  lengths = List.filled_by(rng.below(60), _ => rng.below(rng.between(1, 20)))
+  settings = Settings {
+    budget: rng.between(1, 80),
+    max_classes: rng.between(1, 8),
+    workers: rng.between(1, 16),
+  }
+
+  planned = plan(lengths, settings)
+  expect planned.batches.map(batch => batch.cost())
+    == plain_costs(lengths, planned.padded_lengths, settings)
+}
