@@ -81,6 +81,9 @@ test "bad input is refused" {
   }) fails :workers_below_one
 
   expect plan([1, -1, -2], Settings { budget: 1, max_classes: 1 }) fails :negative_length(1)
+  expect "{Problem.budget_below_one}" == "the budget has to be at least 1"
+  expect "{Problem.max_classes_below_one}" == "max_classes has to be at least 1"
+  expect "{Problem.workers_below_one}" == "there has to be at least 1 worker"
   expect "{Problem.negative_length(1)}" == "the item at position 1 has a negative length"
 }
 
@@ -116,6 +119,10 @@ test "results that don't match the plan are refused" {
     found: 0,
   })
 
+  expect "{Mismatch.batch_count(Counts { expected: 2, found: 1 })}"
+    == "wrong number of lists of results, one for each batch: expected 2, found 1"
+  expect "{Mismatch.oversized_count(Counts { expected: 1, found: 0 })}"
+    == "wrong number of results for oversized items: expected 1, found 0"
   expect "{Mismatch.batch_size(7, Counts { expected: 2, found: 1 })}"
     == "wrong number of results for batch 7: expected 2, found 1"
 }
@@ -139,6 +146,7 @@ fn expect_rules(lengths: [Int], settings: Settings) {
   }
 
   expect planned.padding == padding
+  expect 0.0 <= planned.waste() <= 1.0
   expect planned.oversized.is_sorted()
   for position in planned.oversized {
     expect lengths[position] > settings.budget

@@ -12,7 +12,11 @@ pub data Batch {
 }
 
 // The number of items times their padded length.
-pub fn Batch.cost(self) -> Int { @positions.size * @padded_length }
+pub fn Batch.cost(self) -> Int {
+  claim result == cost_of(self)
+
+  @positions.size * @padded_length
+}
 
 // Puts each item at one of `positions` in the shortest class that holds it, and splits each class
 // into the fewest batches that keep to the budget.
