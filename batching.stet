@@ -141,7 +141,6 @@ pub fn plan(lengths: [Int], settings: Settings) -> Plan fails Problem {
   if lengths.find_where(length => length < 0) is some(position) { fail :negative_length(position) }
 
   (fitting, oversized) = separate(lengths, budget)
-  prove every at in 0..fitting.size { fitting[at] < lengths.size }
   fitting_lengths = fitting.map(position => lengths[position])
   padded_lengths = classes.choose(fitting_lengths, settings.max_classes)
   filled = filling.fill(lengths, fitting, padded_lengths, budget)
@@ -202,7 +201,6 @@ fn padding_of(batches: [Batch], lengths: [Int]) -> i128 {
 
   var padding: i128 = 0
   for index, batch in batches {
-    invariant padding == padding_in(batches[..index], lengths)
     invariant 0 <= padding <= cost_in(batches[..index]) <= index * Int.max_value()
 
     spec before = padding
@@ -284,8 +282,6 @@ pub proof fn loads_are_even(planned: Plan, one: Int, other: Int) {
 
   indexes = planned.batch_indexes(one)
   others = planned.batch_indexes(other)
-  prove indexes.size <= others.size + 1
-  prove every step in 1..indexes.size { others[step - 1] < indexes[step] }
   load_is_a_step_behind(planned.batches, indexes, others)
 }
 

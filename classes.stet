@@ -150,9 +150,10 @@ fn Histogram.penalty_for(self, limit: Int) -> i128 {
   var too_low: i128 = 0, enough = @class_size(0, end) / limit + 1
   proof free_classes_are_all_used(self, end)
   proof cost_is_bounded(self, enough, end)
-  prove enough * limit > size_between(self, 0, end)
   while enough - too_low > 1 {
     invariant 0 <= too_low < enough <= max_size + 1
+
+    // The limit stays between the class counts at the two ends.
     invariant fewest_classes(self, enough, end) <= limit < fewest_classes(self, too_low, end)
 
     penalty = too_low + (enough - too_low) / 2

@@ -46,6 +46,8 @@ pub fn Envelope.add(edit self, line: Line) {
   index = @pieces[@pieces.size - 1].index + 1
   loop {
     invariant @first < @pieces.size and are_from(@pieces, @lines) and are_in_order(@pieces, @first)
+
+    // A piece is only dropped if, at each point, the new line or a piece that's kept beats it.
     invariant every x: Int {
       every at, earlier in @lines {
         x < @reached

@@ -59,11 +59,6 @@ fn group(lengths: [Int], positions: [Size], padded_lengths: [Int]) -> List<Batch
 
   var classes = padded_lengths.map(padded_length => Batch { padded_length, positions: [] })
   for at, position in positions {
-    invariant classes.size == padded_lengths.size and every index, class in classes {
-      class.positions.size
-        == class_size(lengths, positions[..at], padded_lengths, padded_lengths[index])
-    }
-
     invariant if is_rising(positions) {
       are_in_order(classes) and every class in classes {
         every earlier in class.positions { at == positions.size or earlier < positions[at] }

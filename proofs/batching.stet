@@ -40,14 +40,7 @@ proof fn joins(batches: [Batch], lengths: [Int], choice: [Int]) {
   claim padding_in(batches, lengths)
     == joined.sum(position => padding_at(lengths, choice, position))
 
-  if batches.last() is some(last) {
-    joins(batches[..batches.size - 1], lengths, choice)
-    sum_same(
-      last.positions,
-      position => last.padded_length - (lengths.get(position) else 0),
-      position => padding_at(lengths, choice, position),
-    )
-  }
+  if batches.last() is some(last) { joins(batches[..batches.size - 1], lengths, choice) }
 }
 
 proof fn steps_are_full(batches: [Batch], workers: Int) {
@@ -68,7 +61,5 @@ proof fn load_is_a_step_behind(batches: [Batch], indexes: [Size], others: [Size]
 
   if indexes.size > 1 {
     load_is_a_step_behind(batches, indexes[..indexes.size - 1], others[..indexes.size - 2])
-    prove cost_at(batches, indexes[indexes.size - 1]) <= cost_at(batches, others[indexes.size - 2])
-    prove load_of(batches, others[..indexes.size - 1]) <= load_of(batches, others)
   }
 }

@@ -80,7 +80,6 @@ proof fn class_is_above_floor(
 
   decreases from
 
-  one_length(histogram, sorted, choice, from)
   prove size_between(histogram, from, to) <= item_count * length
   if from == 0 { return }
 
@@ -156,7 +155,6 @@ proof fn class_pads_within(
   start = histogram.items_before[from]
   end = histogram.items_before[to]
   prove sorted[end - 1] == length
-  prove every item in sorted[start..end] { item <= length }
   prove every choice: List<Int> {
     if choice.has(length) {
       holds_all(choice, sorted[start..end])

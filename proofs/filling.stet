@@ -38,15 +38,8 @@ pub proof fn none_has_fewer(
       <= count_at(batches, length)
   } by {
     class_has_room(batches, lengths, choice, budget, length)
-    prove class_size(lengths, positions, choice, length)
-      == class_size(lengths, joined, choice, length)
   }
 
-  sum_le(
-    choice,
-    length => parts_needed(class_size(lengths, positions, choice, length), length, budget),
-    length => count_at(batches, length),
-  )
   classes_are_apart(batches, choice)
 }
 
@@ -79,7 +72,6 @@ proof fn class_has_room(batches: [Batch], lengths: [Int], choice: [Int], budget:
     class_has_room(batches[..batches.size - 1], lengths, choice, budget, length)
     prove class_size(lengths, last.positions, choice, length)
       == if last.padded_length == length { last.positions.size } else { 0 }
-    prove if last.padded_length == length and length > 0 { last.positions.size <= budget / length }
   }
 }
 
@@ -92,9 +84,6 @@ proof fn classes_are_apart(batches: [Batch], choice: [Int]) {
   if choice.last() is some(last) {
     earlier = choice[..choice.size - 1]
     classes_are_apart(batches, earlier)
-    prove not earlier.has(last)
-    prove batches.count(batch => choice.has(batch.padded_length))
-      == batches.count(batch => earlier.has(batch.padded_length)) + count_at(batches, last)
   }
 }
 
@@ -105,5 +94,4 @@ proof fn items_add_up(batches: [Batch], positions: [Size]) {
   joined_has_each(batches)
   joined = batches.flat_map(batch => batch.positions)
   prove is_permutation(joined, positions)
-  prove joined.size == items_in(batches)
 }

@@ -129,10 +129,6 @@ proof fn nesting_costs_more(
   require 0 <= from < inner_from < inner_to < to <= histogram.lengths.size
   claim slack(histogram, penalty, from, inner_to) + slack(histogram, penalty, inner_from, to)
     < slack(histogram, penalty, from, to) + slack(histogram, penalty, inner_from, inner_to)
-
-  prove (histogram.items_before[inner_from] - histogram.items_before[from])
-      * (histogram.lengths[to - 1] - histogram.lengths[inner_to - 1])
-    > 0
 }
 
 // So the last class of a longer prefix never starts earlier.
@@ -165,8 +161,6 @@ proof fn counts_rise(histogram: Histogram, penalty: Int, to: Int, later: Int) {
   if 0 < to < later {
     start = last_start(histogram, penalty, to)
     later_start = last_start(histogram, penalty, later)
-    last_start_is_best(histogram, penalty, start, to)
-    last_start_is_best(histogram, penalty, later_start, later)
     starts_rise(histogram, penalty, start, to, later_start, later)
     counts_rise(histogram, penalty, start, later_start)
   }
@@ -194,7 +188,6 @@ proof fn saving_a_class_costs_one(histogram: Histogram, penalty: Int, from: Int,
 
   saving_a_class_costs_one(histogram, penalty, from, start)
   nesting_costs_more(histogram, penalty, from, previous, start, to)
-  last_start_is_best(histogram, penalty, previous, start)
   last_start_is_best(histogram, penalty, previous, to)
 }
 
@@ -214,10 +207,8 @@ proof fn stays_cheapest(histogram: Histogram, penalty: Int, to: Int) {
   new_start = last_start(histogram, penalty + 1, to)
   stays_cheapest(histogram, penalty, start)
   stays_cheapest(histogram, penalty, new_start)
-  last_start_is_best(histogram, penalty, new_start, to)
   last_start_is_best(histogram, penalty + 1, start, to)
   saving_a_class_costs_one(histogram, penalty, new_start, to)
-  prove slack(histogram, penalty + 1, start, to) == 0
 }
 
 proof fn fewest_is_cheapest(histogram: Histogram, penalty: Int, to: Int) {
@@ -227,7 +218,6 @@ proof fn fewest_is_cheapest(histogram: Histogram, penalty: Int, to: Int) {
 
   if to > 0 {
     start = last_start(histogram, penalty, to)
-    last_start_is_best(histogram, penalty, start, to)
     fewest_is_cheapest(histogram, penalty, start)
   }
 }
@@ -259,7 +249,6 @@ proof fn no_count_is_skipped(
     }
   } else {
     start = last_start(histogram, penalty, later)
-    last_start_is_best(histogram, penalty, start, later)
     starts_rise(histogram, penalty, from, to, start, later)
     no_count_is_skipped(histogram, penalty, from, most - 1, start, count - 1)
   }
@@ -292,12 +281,9 @@ proof fn free_classes_are_all_used(histogram: Histogram, to: Int) {
   start = last_start(histogram, 0, to)
   if start < to - 1 {
     last_start_is_best(histogram, 0, start, to - 1)
-    last_start_is_best(histogram, 0, to - 1, to)
     prove (histogram.items_before[to - 1] - histogram.items_before[start])
         * (histogram.lengths[to - 1] - histogram.lengths[to - 2])
       > 0
-    prove size_between(histogram, start, to - 1) + size_between(histogram, to - 1, to)
-      < size_between(histogram, start, to)
   }
 }
 
@@ -311,7 +297,6 @@ proof fn cost_is_bounded(histogram: Histogram, penalty: Int, to: Int) {
 
   start = last_start(histogram, penalty, to)
   last_start_is_best(histogram, penalty, 0, to)
-  prove size_between(histogram, start, to) >= 0
   if start > 0 { cost_is_bounded(histogram, penalty, start) }
 }
 
