@@ -11,6 +11,8 @@
 4. No other choice of that many padded lengths has less padding, and the reported waste is the batches' real padding.
 5. Batches that run at the same time are neighbors in cost, and no worker gets more than one batch's worth of work more than another.
 6. The recorded positions put the results back in exactly the original order.
+7. No other way of batching the items at the same padded lengths takes fewer steps.
+8. All valid input gets a plan.
 
 ## Other rules
 - Oversized items have no say in the padded lengths, and don't count toward the waste.

@@ -46,20 +46,29 @@ Every worker gets the same number of batches. The exception is when each batch i
 A million clips take about 0.3 s to plan with 30 classes, and 0.7 s with 10,000. The slowest million that we've tried, with distinct lengths that span all of Int's range, take about 4 s. Memory grows with the items, and not with the classes or the workers.
 
 ## What's proved
-- `plan` always ends, and never panics or overflows, so all valid input gets a plan.
+The proofs take Stet's standard library on trust, and assume that memory doesn't run out.
+
+**`plan`**
+- It always ends, and never panics or overflows. It fails only for the reasons above, so all valid input gets a plan.
 - No batch is empty, or has a count times padded length that's over the budget.
-- Each item is padded to the shortest of `padded_lengths` that holds it. There are at most `max_classes` of those, and each is the length of an item.
-- `padded_lengths`, `oversized` and each batch's `positions` are in rising order.
 - Each item is in exactly one batch, or else is listed once as oversized, which happens exactly when it's longer than the budget.
+- Each item in a batch is padded to the shortest of `padded_lengths` that holds it. There are at most `max_classes` of those, and each is the length of an item.
 - `padding` is the batches' real padding, and no other choice of at most `max_classes` lengths needs less.
-- Batches are filled: no other way of batching the items, each at the same padded length, keeps to the budget in fewer steps.
+- Batches are filled: no other way of batching the items, each at the same padded length, keeps to the budget in fewer steps. Other lengths, or more padding, might take fewer.
 - The batches go from the costliest down. Their number is a multiple of the workers, unless each holds a single item.
+- `padded_lengths`, `oversized` and each batch's `positions` are in rising order.
+
+**A Plan's methods**
 - `steps` gives each batch out exactly once, and so does `batch_indexes` over all the workers. They agree on which worker runs it, and in which step.
 - No worker's total cost is above another's by more than the costliest batch.
-- `restore` puts each result at its own item's position. That's proved for Text results, and the code is the same for any type.
-- `waste` is the padding divided by the batches' cost.
-- No method of a Plan panics, unless `batch_indexes` is given a worker that doesn't exist.
-- `plan` and `restore` fail only for the reasons above.
+- `restore` puts each result at its own item's position, and fails only if a count is wrong. Its proofs are for Int and Text results, and the code is the same for any type.
+- `waste` is the padding divided by the batches' cost, or 0 if they cost nothing.
+- None of them panics, except that `batch_indexes` checks on every call that the worker exists.
 
-**Only tested:**
+**Only tested**
+- How large each batch is, within those rules: that a class is split evenly, and which batches are split to fill the last step. Their costs are compared with a plain version's.
+- That no other order of the same batches runs in less time.
 - That `waste` is still from 0 to 1 after rounding.
+- Which problem a failure names, and its message.
+
+The times above were measured. test/large.stet prints them, and doesn't fail if they grow.

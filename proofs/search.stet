@@ -39,6 +39,7 @@ spec fn best_start(histogram: Histogram, penalty: Int, to: Int, last: Int) -> In
   }
 }
 
+// The same, among all the cuts before `to`.
 spec fn last_start(histogram: Histogram, penalty: Int, to: Int) -> Int {
   require 0 < to <= histogram.lengths.size
 
@@ -65,6 +66,7 @@ spec fn slack(histogram: Histogram, penalty: Int, from: Int, to: Int) -> Int {
   cost_via(histogram, penalty, from, to) - least_cost(histogram, penalty, to)
 }
 
+// Whether a pass has found those costs and counts for each cut up to `last`.
 spec fn is_solved(
   histogram: Histogram,
   costs: [i128],
@@ -300,6 +302,7 @@ proof fn cost_is_bounded(histogram: Histogram, penalty: Int, to: Int) {
   if start > 0 { cost_is_bounded(histogram, penalty, start) }
 }
 
+// No cheapest choice has fewer classes than `fewest_classes`.
 proof fn none_has_fewer(histogram: Histogram, penalty: Int, to: Int, count: Int) {
   require 0 <= to <= histogram.lengths.size, is_cheapest_count(histogram, penalty, to, count)
   claim fewest_classes(histogram, penalty, to) <= count
