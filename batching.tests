@@ -54,6 +54,16 @@ test "the costliest batches are the ones that are split for idle workers" {
   expect planned.batches.map(batch => batch.cost()) == [6, 5, 5, 5]
 }
 
+test "a class that fills several batches is shared evenly among more workers" {
+  planned = plan(List.filled(160, 10), Settings { budget: 320, max_classes: 1, workers: 8 })
+  expect planned.batches.map(batch => batch.cost()) == List.filled(8, 200)
+}
+
+test "a step that gives items to the last one stays even" {
+  planned = plan(List.filled(33, 1), Settings { budget: 4, max_classes: 1, workers: 8 })
+  expect planned.batches.map(batch => batch.cost()) == [3] + List.filled(15, 2)
+}
+
 test "a worker is idle if no batch can be split" {
   planned = plan([5, 5, 5], Settings { budget: 9, max_classes: 1, workers: 2 })
   expect planned.steps().map(step => step.size) == [2, 1]
