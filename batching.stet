@@ -5,7 +5,7 @@ pub module
 part proofs/batching
 
 import ./classes
-import ./dealing { is_costliest_first }
+import ./dealing { are_steps_even, is_costliest_first }
 import ./filling { cost_of, fits, is_padded_right, times_in }
 import ./padding { is_least, is_rising, padded, padded_size, padding_with }
 
@@ -133,6 +133,9 @@ pub fn plan(lengths: [Int], settings: Settings) -> Plan fails Problem {
     result.batches.size % settings.workers == 0
       or every batch in result.batches { batch.positions.size == 1 }
   }
+
+  // No worker waits for another that was given two more items of the same padded length.
+  claim if succeeds { are_steps_even(result.batches, settings.workers) }
 
   budget = settings.budget
   if budget < 1 { fail :budget_below_one }

@@ -170,15 +170,24 @@ fn expect_rules(lengths: [Int], settings: Settings) {
   expect planned.restore(results, planned.oversized.map(position => names[position])) == names
 
   expect_even_deal(planned)
-  expect planned.steps().size == fewest_batches(planned, settings.budget).ceil_div(settings.workers)
+  expect planned.steps().size
+    == fewest_batches(planned.batches, settings.budget).ceil_div(settings.workers)
+  if planned.steps().last() is some(step) { expect_quickest(step, settings.workers) }
+}
+
+// Checks that the workers couldn't finish this step sooner by sharing its items in another way.
+fn expect_quickest(step: [Batch], workers: Int) {
+  shorter_time = step[0].cost() - 1
+  expect step.any(batch => batch.padded_length > shorter_time)
+    or fewest_batches(step, shorter_time) > workers
 }
 
 // How many batches it takes to hold the same classes, if each is filled to the budget.
-fn fewest_batches(planned: Plan, budget: Int) -> Int {
+fn fewest_batches(batches: [Batch], budget: Int) -> Int {
   var count = 0
-  for padded_length in planned.padded_lengths {
+  for padded_length in Set.of(batches.map(batch => batch.padded_length)) {
     var room = -1
-    for batch in planned.batches.filter(batch => batch.padded_length == padded_length) {
+    for batch in batches.filter(batch => batch.padded_length == padded_length) {
       for _ in batch.positions {
         if room < padded_length { (count, room) = (count + 1, budget) }
         room -= padded_length
@@ -227,6 +236,12 @@ test "plans with many batches keep the rules" {
     max_classes: rng.between(1, 8),
     workers: rng.between(1, 9),
   })
+}
+
+test "equal items take no longer than one worker's fair share of them" {
+  (count, room, workers) = (each(1..=60), each(1..=8), each(1..=9))
+  planned = plan(List.filled(count, 1), Settings { budget: room, max_classes: 1, workers })
+  expect planned.steps().sum(step => step[0].cost()) == count.ceil_div(workers)
 }
 
 // A slow version of the rules in NOTES.md for splitting classes and filling the last step. It gives

@@ -118,6 +118,18 @@ pub spec fn is_costliest_first(batches: [Batch]) -> Bool {
   }
 }
 
+// Whether batches that run in one step, at one padded length, differ by at most one item.
+pub spec fn are_steps_even(batches: [Batch], workers: Int) -> Bool {
+  workers >= 1 and every one in 0..batches.size {
+    every other in 0..batches.size {
+      if one / workers == other / workers
+          and batches[one].padded_length == batches[other].padded_length {
+        batches[one].positions.size <= batches[other].positions.size + 1
+      }
+    }
+  }
+}
+
 // How many more batches these could be split into.
 spec fn spare_in(batches: [Batch]) -> Int { batches.sum(batch => batch.positions.size - 1) }
 
