@@ -9,7 +9,7 @@
 2. No item is cut short, and there are no more padded lengths than the caller allowed.
 3. Every item is in exactly one batch, unless it's longer than the budget. Then it's reported as oversized.
 4. No other choice of that many padded lengths has less padding, and the reported waste is the batches' real padding.
-5. Batches that run at the same time are neighbors in cost, and no worker gets more than one batch's worth of work more than another.
+5. Batches that run at the same time are neighbors in cost, and differ by at most one item if they have the same padded length. No worker gets more than one batch's worth of work more than another.
 6. The recorded positions put the results back in exactly the original order.
 7. No other way of batching the items at the same padded lengths takes fewer steps.
 8. All valid input gets a plan.
@@ -18,6 +18,6 @@
 - Oversized items have no say in the padded lengths, and don't count toward the waste.
 - If there are fewer distinct lengths than `max_classes`, each gets a class, and there's no padding.
 - A length may be 0. If 0 is one of the padded lengths, any number of such items fit in one batch.
-- A class is split into the fewest batches that keep to the budget, with sizes that differ by at most one. Its items keep the caller's order.
-- To give each worker a batch in the last step, that step's batches are split further, the costliest first. Earlier ones are only split if those have too few items.
+- A class is split into the fewest batches that keep to the budget, with sizes that differ by at most one. Each batch's items keep the caller's order.
+- If the last step would leave a worker idle, its items are batched again, with one batch for each worker. Each extra batch goes to the class whose batches cost the most. If that step has too few items, as few whole steps before it as will do are batched again with it.
 - The deal is as even as these batches allow, but their sizes aren't searched for the best balance. With only a few batches, those in one step can differ a lot in cost.

@@ -56,6 +56,7 @@ The proofs take Stet's standard library on trust, and assume that memory doesn't
 - `padding` is the batches' real padding, and no other choice of at most `max_classes` lengths needs less.
 - Batches are filled: no other way of batching the items, each at the same padded length, keeps to the budget in fewer steps. Other lengths, or more padding, might take fewer.
 - The batches go from the costliest down. Their number is a multiple of the workers, unless each holds a single item.
+- Batches that run in the same step, at the same padded length, differ by at most one item.
 - `padded_lengths`, `oversized` and each batch's `positions` are in rising order.
 
 **A Plan's methods**
@@ -66,7 +67,9 @@ The proofs take Stet's standard library on trust, and assume that memory doesn't
 - None of them panics, except that `batch_indexes` checks on every call that the worker exists.
 
 **Only tested**
-- How large each batch is, within those rules: that a class is split evenly, and which batches are split to fill the last step. Their costs are compared with a plain version's.
+- How many batches each class gets, within those rules. Their costs are compared with a plain version's.
+- That no other way of sharing the last step's items among the workers finishes sooner.
+- That items of one length take at most one item's time longer than a worker's fair share of them.
 - That no other order of the same batches runs in less time.
 - That `waste` is still from 0 to 1 after rounding.
 - Which problem a failure names, and its message.

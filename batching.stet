@@ -148,13 +148,9 @@ pub fn plan(lengths: [Int], settings: Settings) -> Plan fails Problem {
   padded_lengths = classes.choose(fitting_lengths, settings.max_classes)
   filled = filling.fill(lengths, fitting, padded_lengths, budget)
   spec filled_count = filled.size
-  batches = dealing.deal(filled, settings.workers)
+  batches = dealing.deal(filled, lengths, padded_lengths, settings.workers)
   prove every batch in batches {
     fits(batch, budget) and is_padded_right(batch, lengths, padded_lengths)
-  }
-
-  prove every batch in batches { padded_lengths.has(batch.padded_length) } by {
-    prove times_in(batches, batch.positions[0]) > 0
   }
 
   prove every other: List<Batch> {

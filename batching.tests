@@ -238,39 +238,57 @@ test "plans with many batches keep the rules" {
   })
 }
 
-test "equal items take no longer than one worker's fair share of them" {
+// The items may not divide evenly in the last step, nor in one of those before it.
+test "equal items take as long as a worker's fair share, or one item longer over several steps" {
   (count, room, workers) = (each(1..=60), each(1..=8), each(1..=9))
   planned = plan(List.filled(count, 1), Settings { budget: room, max_classes: 1, workers })
-  expect planned.steps().sum(step => step[0].cost()) == count.ceil_div(workers)
+  steps = planned.steps()
+  expect steps.sum(step => step[0].cost()) <= count.ceil_div(workers) + Int(steps.size > 1)
 }
 
 // A slow version of the rules in NOTES.md for splitting classes and filling the last step. It gives
 // each batch's cost, from the costliest down.
 fn plain_costs(lengths: [Int], padded_lengths: [Int], settings: Settings) -> List<Int> {
-  var shapes = List<Shape>(), shorter = -1
+  var classes = List<Shape>(), shorter = -1
   for length in padded_lengths {
-    class = Shape { count: lengths.count(each => shorter < each <= length), length }
-    var part_count = 1
-    while class.parts(part_count)[0].cost() > settings.budget { part_count += 1 }
-    shapes.append(class.parts(part_count))
+    classes.push(Shape { count: lengths.count(each => shorter < each <= length), length })
     shorter = length
   }
 
+  var shapes = plain_shapes(classes, settings.budget, 0)
   shapes.sort_by(shape => -shape.cost())
   var idle = 0
   while (shapes.size + idle) % settings.workers != 0 { idle += 1 }
 
-  // The last step's batches may be split, and as few of those before them as will do.
+  // The last step is refilled, and as few of the steps before it as will do.
   var first = shapes.size / settings.workers * settings.workers
   while first > 0 and shapes[first..].sum(shape => shape.count) < shapes.size - first + idle {
-    first -= 1
+    first -= settings.workers
   }
 
-  var part_counts = List.filled(shapes.size, 1)
-  for _ in 0..idle {
+  last = shapes.split_off(first)
+  pooled = padded_lengths.map(length => Shape {
+    count: last.filter(shape => shape.length == length).sum(shape => shape.count),
+    length,
+  })
+
+  shapes.append(
+    plain_shapes(pooled.filter(class => class.count > 0), settings.budget, last.size + idle)
+  )
+  shapes.map(shape => shape.cost()).sorted().reversed()
+}
+
+// Splits the classes to fit the budget, and then the costliest until there are `wanted` parts.
+fn plain_shapes(classes: [Shape], budget: Int, wanted: Int) -> List<Shape> {
+  var part_counts = List.filled(classes.size, 1)
+  for index, class in classes {
+    while class.parts(part_counts[index])[0].cost() > budget { part_counts[index] += 1 }
+  }
+
+  for _ in part_counts.sum()..wanted {
     var chosen: Int? = none, highest = -1
-    for index in first..shapes.size {
-      largest = shapes[index].parts(part_counts[index])[0]
+    for index, class in classes {
+      largest = class.parts(part_counts[index])[0]
       if largest.count > 1 and largest.cost() > highest {
         (chosen, highest) = (index, largest.cost())
       }
@@ -280,8 +298,8 @@ fn plain_costs(lengths: [Int], padded_lengths: [Int], settings: Settings) -> Lis
   }
 
   var parts = List<Shape>()
-  for index, shape in shapes { parts.append(shape.parts(part_counts[index])) }
-  parts.map(part => part.cost()).sorted().reversed()
+  for index, class in classes { parts.append(class.parts(part_counts[index])) }
+  parts
 }
 
 data Shape { count: Int, length: Int }

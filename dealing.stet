@@ -1,21 +1,32 @@
 // Orders batches so that they can be dealt to workers like cards. Each round of the deal is a step,
 // whose batches run at the same time.
 
-import ./filling { Batch, are_in_order, can_split, cost_of, fits, is_part, items_in, times_in }
+import ./filling {
+  Batch, are_even, are_in_order, cost_of, fits, is_padded_right, items_in, times_in,
+}
+import ./padding { is_rising }
 
 // A step lasts as long as its costliest batch, so going from the costliest down takes the least
-// time. If the last step would leave workers idle, batches are split to give each of them one.
-pub fn deal(take batches: List<Batch>, workers: Int) -> List<Batch> {
+// time. If the last step would leave workers idle, its items are shared out among all of them.
+pub fn deal(
+  take batches: List<Batch>,
+  lengths: [Int],
+  padded_lengths: [Int],
+  workers: Int,
+) -> List<Batch> {
   require workers >= 1
-  proved require every batch in batches { fits(batch, Int.max_value()) }
+  proved require is_rising(padded_lengths) and every length in padded_lengths { length >= 0 }
+  proved require are_classed(batches, lengths, padded_lengths)
+  proved require are_even(batches) and are_in_order(batches)
   proved require items_in(batches) <= Int.max_value()
+  proved require every position: Size { times_in(batches, position) <= 1 }
   claim never panics
-  claim is_costliest_first(result)
+  claim is_costliest_first(result) and are_steps_even(result, workers)
   claim result.size.ceil_div(workers) == (old batches.size).ceil_div(workers)
   claim result.size % workers == 0 or every batch in result { batch.positions.size == 1 }
-  claim if are_in_order(old batches) { are_in_order(result) }
-  claim every part in result {
-    any batch in old batches { is_part(part, batch, 1) }
+  claim are_classed(result, lengths, padded_lengths) and are_in_order(result)
+  claim every batch in result {
+    any earlier in old batches { cost_of(batch) <= cost_of(earlier) }
   }
 
   claim every position: Size {
@@ -24,19 +35,22 @@ pub fn deal(take batches: List<Batch>, workers: Int) -> List<Batch> {
 
   var dealt = costliest_first(batches)
   idle = (-dealt.size).floor_mod(workers)
-  to_split = dealt.split_off(first_to_split(dealt, workers, idle))
-  dealt.append(filling.split_all(to_split, part_counts(to_split, idle)))
-  costliest_first(dealt)
+  if idle == 0 { return dealt }
+
+  last = dealt.split_off(first_to_refill(dealt, workers, idle))
+  dealt.append(costliest_first(refill(last, lengths, padded_lengths, idle)))
+  dealt
 }
 
-// The last step's batches are the ones to split. Splitting an earlier one can push a costly batch
-// into a later step, and make the whole take longer, so that's only done if they have too few
-// items.
-fn first_to_split(batches: [Batch], workers: Int, idle: Int) -> Size {
+// Only the last step is refilled. Splitting an earlier batch can push a costly one into a later
+// step, and make the whole take longer, so that's only done if the last has too few items. Steps
+// are taken whole, or one would have full batches beside small ones of the same class.
+fn first_to_refill(batches: [Batch], workers: Int, idle: Int) -> Size {
   proved require workers >= 1 and every batch in batches { batch.positions.size > 0 }
   proved require items_in(batches) <= Int.max_value()
   claim never panics
-  claim result == 0 or (result <= batches.size and spare_in(batches[result..]) >= idle)
+  claim result % workers == 0 and result <= batches.size - batches.size % workers
+  claim result == 0 or spare_in(batches[result..]) >= idle
 
   var first = batches.size - batches.size % workers
   prove every count in 0..=batches.size - first {
@@ -52,7 +66,35 @@ fn first_to_split(batches: [Batch], workers: Int, idle: Int) -> Size {
     spare_items += batches[first].positions.size - 1
   }
 
-  first
+  first - first % workers
+}
+
+// Puts the same items in `extra` more batches, or each in its own if there are too few. None costs
+// more than the first of the old ones, so they can run in their place.
+fn refill(batches: [Batch], lengths: [Int], padded_lengths: [Int], extra: Int) -> List<Batch> {
+  proved require batches.size > 0 and is_costliest_first(batches) and extra >= 0
+  proved require is_rising(padded_lengths) and every length in padded_lengths { length >= 0 }
+  proved require are_classed(batches, lengths, padded_lengths)
+  proved require batches.size + extra <= Int.max_value()
+  proved require every position: Size { times_in(batches, position) <= 1 }
+  claim never panics
+  claim result.size == min(batches.size + extra, items_in(batches))
+  claim items_in(result) == items_in(batches)
+  claim are_classed(result, lengths, padded_lengths) and are_even(result) and are_in_order(result)
+  claim every batch in result { cost_of(batch) <= cost_of(batches[0]) }
+  claim every position: Size { times_in(result, position) == times_in(batches, position) }
+
+  joined = batches.flat_map(batch => batch.positions)
+  positions = joined.sorted()
+  proof filling.joined_has_each(batches)
+  prove every position: Size { times_in(batches, position) == positions.count_of(position) }
+  proof sorted_rises(positions)
+  prove fits(batches[0], Int.max_value())
+  ceiling = batches[0].cost()
+  prove every batch in batches { fits(batch, ceiling) and batch.padded_length <= ceiling }
+  proof filling.none_has_fewer(batches, lengths, positions, padded_lengths, ceiling)
+  prove batches.size <= items_in(batches) == positions.size
+  filling.fill(lengths, positions, padded_lengths, ceiling, batches.size + extra)
 }
 
 fn costliest_first(take batches: List<Batch>) -> List<Batch> {
@@ -62,55 +104,6 @@ fn costliest_first(take batches: List<Batch>) -> List<Batch> {
   batches.sort_by_int(batch => -batch.cost())
   batches
 }
-
-// Returns how many workers share each batch. Each idle worker in turn joins the batch whose parts
-// cost the most, unless every part is a single item.
-fn part_counts(batches: [Batch], idle: Int) -> List<Size> {
-  proved require idle >= 0 and every batch in batches { fits(batch, Int.max_value()) }
-  claim never panics
-  claim result.size == batches.size
-    and every index, batch in batches { can_split(batch, result[index]) }
-  claim result.sum() == batches.size + idle
-    or (result.sum() < batches.size + idle
-      and every index, batch in batches { result[index] == batch.positions.size })
-
-  var counts = List.filled(batches.size, Size(1)), candidates = Heap<Candidate>()
-  for index, batch in batches {
-    invariant every other: Size {
-      times_offered(candidates.items(), other)
-        == Int(other < index and batches[other].positions.size > 1)
-    }
-
-    offer(edit candidates, index, batch, 1)
-  }
-
-  for added in 0..idle {
-    invariant counts.size == batches.size and counts.sum() == batches.size + added
-    invariant every other: Size {
-      times_offered(candidates.items(), other)
-        == Int(other < batches.size and counts[other] < batches[other].positions.size)
-    }
-
-    Candidate { index, .. } = candidates.pop(is_costlier) else break
-    counts[index] += 1
-    offer(edit candidates, index, batches[index], counts[index])
-  }
-
-  counts
-}
-
-// A batch that can be split further, and the cost of its largest part.
-type Candidate { index: Size, cost: Int }
-
-fn offer(edit candidates: Heap<Candidate>, index: Size, batch: Batch, part_count: Size) {
-  if part_count < batch.positions.size {
-    cost = batch.positions.size.ceil_div(part_count) * batch.padded_length
-    candidates.push(Candidate { index, cost }, is_costlier)
-  }
-}
-
-// Ties go to the earlier batch, so that the plan doesn't depend on how the heap breaks them.
-fn is_costlier(a: Candidate, b: Candidate) -> Bool { (a.cost, b.index) > (b.cost, a.index) }
 
 pub spec fn is_costliest_first(batches: [Batch]) -> Bool {
   every later in 0..batches.size {
@@ -130,9 +123,21 @@ pub spec fn are_steps_even(batches: [Batch], workers: Int) -> Bool {
   }
 }
 
+// Whether each batch has items, and is at the padded length that they were given.
+pub spec fn are_classed(batches: [Batch], lengths: [Int], padded_lengths: [Int]) -> Bool {
+  every batch in batches {
+    fits(batch, Int.max_value())
+      and padded_lengths.has(batch.padded_length)
+      and is_padded_right(batch, lengths, padded_lengths)
+  }
+}
+
 // How many more batches these could be split into.
 spec fn spare_in(batches: [Batch]) -> Int { batches.sum(batch => batch.positions.size - 1) }
 
-spec fn times_offered(candidates: [Candidate], index: Int) -> Int {
-  candidates.count(candidate => candidate.index == index)
+proof fn sorted_rises(positions: [Size]) {
+  require positions.is_sorted(), every position: Size { positions.count_of(position) <= 1 }
+  claim is_rising(positions)
+
+  if positions.size > 0 { sorted_rises(positions[..positions.size - 1]) }
 }

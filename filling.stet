@@ -18,28 +18,55 @@ pub fn Batch.cost(self) -> Int {
   @positions.size * @padded_length
 }
 
-// Puts each item at one of `positions` in the shortest class that holds it, and splits each class
-// into the fewest batches that keep to the budget.
-pub fn fill(lengths: [Int], positions: [Size], padded_lengths: [Int], budget: Int) -> List<Batch> {
-  proved require is_rising(padded_lengths)
-    and every length in padded_lengths { 0 <= length <= budget }
-  proved require are_held(lengths, positions, padded_lengths)
+// Puts each item at one of `positions` in the shortest class that holds it, and splits the classes
+// evenly into the fewest batches that keep to the budget. If more are `wanted`, it makes that many,
+// or one for each item.
+pub fn fill(
+  lengths: [Int],
+  positions: [Size],
+  padded_lengths: [Int],
+  budget: Int,
+  wanted: Int = 0,
+) -> List<Batch> {
+  proved require is_rising(padded_lengths) and every length in padded_lengths { length >= 0 }
+  proved require are_held(lengths, positions, padded_lengths) and wanted >= 0 and budget >= 0
+  proved require every position in positions { padded(padded_lengths, lengths[position]) <= budget }
   claim never panics
   claim every batch in result {
-    fits(batch, budget) and is_padded_right(batch, lengths, padded_lengths)
+    fits(batch, budget)
+      and padded_lengths.has(batch.padded_length)
+      and is_padded_right(batch, lengths, padded_lengths)
   }
 
   claim every position: Size { times_in(result, position) == positions.count_of(position) }
   claim if is_rising(positions) { are_in_order(result) }
-  claim result.size == batches_needed(lengths, positions, padded_lengths, budget)
+  claim are_even(result)
+  claim result.size
+    == max(batches_needed(lengths, positions, padded_lengths, budget), min(wanted, positions.size))
   claim items_in(result) == positions.size by { items_add_up(result, positions) }
 
   classes = group(lengths, positions, padded_lengths)
-  part_counts = classes.map(class => fewest_parts(class, budget))
-  prove part_counts == padded_lengths.map(
+  proof items_add_up(classes, positions)
+  prove every class in classes {
+    class.positions.size == 0 or 0 <= class.padded_length <= budget
+  } by {
+    prove class.positions.size == 0 or times_in(classes, class.positions[0]) > 0
+  }
+
+  fewest = classes.map(class => fewest_parts(class, budget))
+  prove fewest == padded_lengths.map(
     length => parts_needed(class_size(lengths, positions, padded_lengths, length), length, budget)
   )
-  split_all(classes, part_counts)
+  prove every index, class in classes { can_fit(class, fewest[index], budget) }
+  counts = part_counts(classes, fewest, wanted)
+  prove every index, class in classes { can_fit(class, counts[index], budget) } by {
+    more_parts_fit(class, fewest[index], counts[index], budget)
+  }
+
+  parts = split_all(classes, counts)
+  proof parts_fit(parts, classes, counts, budget)
+  proof parts_are_even(parts, classes, counts)
+  parts
 }
 
 // Makes one batch for each class, however large.
@@ -77,26 +104,81 @@ fn group(lengths: [Int], positions: [Size], padded_lengths: [Int]) -> List<Batch
 }
 
 fn fewest_parts(class: Batch, budget: Int) -> Size {
-  proved require 0 <= class.padded_length <= budget
-  claim can_split(class, result)
+  proved require class.positions.size == 0 or 0 <= class.padded_length <= budget
+  claim can_fit(class, result, budget)
   claim result == parts_needed(class.positions.size, class.padded_length, budget)
-  claim result == 0 or class.positions.size.ceil_div(result) * class.padded_length <= budget
+
+  if class.positions.is_empty() { return 0 }
 
   // Items of length 0 cost nothing, so any number of them fit in one batch.
-  if class.padded_length == 0 { return min(class.positions.size, 1) }
+  if class.padded_length == 0 { return 1 }
   class.positions.size.ceil_div(budget / class.padded_length)
 }
 
+// Returns how many parts to split each class into, starting from the fewest that it needs. Each
+// further part goes to the class whose parts cost the most, unless every part is a single item.
+fn part_counts(classes: [Batch], fewest: [Size], wanted: Int) -> List<Size> {
+  proved require wanted >= 0 and fewest.size == classes.size
+  proved require items_in(classes) <= Int.max_value()
+  proved require every index, class in classes { can_fit(class, fewest[index], Int.max_value()) }
+  claim never panics
+  claim result.size == classes.size and every index, class in classes {
+    fewest[index] <= result[index] and can_split(class, result[index])
+  }
+
+  claim result.sum() == max(fewest.sum(), min(wanted, items_in(classes)))
+
+  proof counts_are_bounded(classes, fewest)
+  prove every count in 0..=fewest.size { 0 <= fewest[..count].sum() <= fewest.sum() }
+  var counts = copy fewest, candidates = Heap<Candidate>()
+  for index, class in classes {
+    invariant every other: Size {
+      times_offered(candidates.items(), other)
+        == Int(other < index and fewest[other] < classes[other].positions.size)
+    }
+
+    offer(edit candidates, index, class, fewest[index])
+  }
+
+  for total in fewest.sum()..wanted {
+    invariant counts.size == classes.size and counts.sum() == total
+    invariant every index, class in classes {
+      fewest[index] <= counts[index] and can_split(class, counts[index])
+    }
+
+    invariant every other: Size {
+      times_offered(candidates.items(), other)
+        == Int(other < classes.size and counts[other] < classes[other].positions.size)
+    }
+
+    Candidate { index, .. } = candidates.pop(is_costlier) else break
+    counts[index] += 1
+    offer(edit candidates, index, classes[index], counts[index])
+  }
+
+  counts
+}
+
+// A class that can be split further, and the cost of its largest part.
+type Candidate { index: Size, cost: Int }
+
+fn offer(edit candidates: Heap<Candidate>, index: Size, class: Batch, part_count: Size) {
+  if part_count < class.positions.size {
+    cost = class.positions.size.ceil_div(part_count) * class.padded_length
+    candidates.push(Candidate { index, cost }, is_costlier)
+  }
+}
+
+// Ties go to the shorter class, so that the plan doesn't depend on how the heap breaks them.
+fn is_costlier(a: Candidate, b: Candidate) -> Bool { (a.cost, b.index) > (b.cost, a.index) }
+
 // Splits each batch into its number of parts.
-pub fn split_all(batches: [Batch], part_counts: [Size]) -> List<Batch> {
+fn split_all(batches: [Batch], part_counts: [Size]) -> List<Batch> {
   proved require part_counts.size == batches.size
   proved require every index, batch in batches { can_split(batch, part_counts[index]) }
   claim result.size == part_counts.sum()
   claim if are_in_order(batches) { are_in_order(result) }
-  claim every part in result {
-    any index, batch in batches { is_part(part, batch, part_counts[index]) }
-  }
-
+  claim are_parts(result, batches, part_counts)
   claim every position: Size { times_in(result, position) == times_in(batches, position) }
 
   var parts = List<Batch>()
@@ -116,8 +198,11 @@ fn split(batch: Batch, part_count: Size) -> List<Batch> {
 
   var parts = List<Batch>(), start: Size = 0
   spec largest = if part_count == 0 { 0 } else { batch.positions.size.ceil_div(part_count) }
+  spec smallest = if part_count == 0 { 0 } else { batch.positions.size / part_count }
   for done in 0..part_count {
-    invariant part_count - done <= batch.positions.size - start <= (part_count - done) * largest
+    spec left = part_count - done
+
+    invariant left * smallest <= batch.positions.size - start <= left * largest
     invariant parts.size == done and every part in parts { is_part(part, batch, part_count) }
     invariant every position: Size {
       times_in(parts, position) == batch.positions[..start].count_of(position)
@@ -167,13 +252,40 @@ pub spec fn are_in_order(batches: [Batch]) -> Bool {
 }
 
 // Whether that many parts can hold all of its items, with none left empty.
-pub spec fn can_split(batch: Batch, part_count: Int) -> Bool {
+spec fn can_split(batch: Batch, part_count: Int) -> Bool {
   min(batch.positions.size, 1) <= part_count <= batch.positions.size
 }
 
-pub spec fn is_part(part: Batch, whole: Batch, part_count: Int) -> Bool {
+// Whether it can be split evenly into that many parts, each within the budget.
+spec fn can_fit(class: Batch, part_count: Int, budget: Int) -> Bool {
+  can_split(class, part_count)
+    and (part_count == 0
+      or 0 <= class.positions.size.ceil_div(part_count) * class.padded_length <= budget)
+}
+
+// Whether those with the same padded length differ by at most one item.
+pub spec fn are_even(batches: [Batch]) -> Bool {
+  every one in batches {
+    every other in batches {
+      one.padded_length != other.padded_length or one.positions.size <= other.positions.size + 1
+    }
+  }
+}
+
+spec fn are_parts(parts: [Batch], wholes: [Batch], part_counts: [Size]) -> Bool {
+  part_counts.size == wholes.size and every part in parts {
+    any index, whole in wholes { is_part(part, whole, part_counts[index]) }
+  }
+}
+
+spec fn is_part(part: Batch, whole: Batch, part_count: Int) -> Bool {
   part.padded_length == whole.padded_length
     and part_count > 0
-    and 0 < part.positions.size <= whole.positions.size.ceil_div(part_count)
+    and 0 < whole.positions.size / part_count <= part.positions.size
+    and part.positions.size <= whole.positions.size.ceil_div(part_count)
     and every position in part.positions { whole.positions.has(position) }
+}
+
+spec fn times_offered(candidates: [Candidate], index: Int) -> Int {
+  candidates.count(candidate => candidate.index == index)
 }

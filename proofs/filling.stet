@@ -1,4 +1,5 @@
-// Shows that no way of batching the same classes has fewer batches than `fill` makes.
+// Shows that no way of batching the same classes has fewer batches than `fill` needs, and that its
+// parts are even and keep to the budget.
 
 part of filling
 
@@ -87,11 +88,47 @@ proof fn classes_are_apart(batches: [Batch], choice: [Int]) {
   }
 }
 
-proof fn items_add_up(batches: [Batch], positions: [Size]) {
+pub proof fn items_add_up(batches: [Batch], positions: [Size]) {
   require every position: Size { times_in(batches, position) == positions.count_of(position) }
   claim items_in(batches) == positions.size
 
   joined_has_each(batches)
   joined = batches.flat_map(batch => batch.positions)
   prove is_permutation(joined, positions)
+}
+
+proof fn counts_are_bounded(classes: [Batch], counts: [Size]) {
+  require counts.size == classes.size
+  require every index, class in classes { can_split(class, counts[index]) }
+  claim counts.sum() <= items_in(classes)
+
+  if classes.size > 0 {
+    counts_are_bounded(classes[..classes.size - 1], counts[..counts.size - 1])
+  }
+}
+
+proof fn more_parts_fit(class: Batch, fewer: Int, more: Int, budget: Int) {
+  require can_fit(class, fewer, budget), fewer <= more, can_split(class, more)
+  claim can_fit(class, more, budget)
+
+  if fewer > 0 {
+    prove class.positions.size.ceil_div(more) <= class.positions.size.ceil_div(fewer)
+  }
+}
+
+proof fn parts_fit(parts: [Batch], classes: [Batch], counts: [Size], budget: Int) {
+  require are_parts(parts, classes, counts)
+  require every index, class in classes { can_fit(class, counts[index], budget) }
+  claim every part in parts { fits(part, budget) }
+}
+
+proof fn parts_are_even(parts: [Batch], classes: [Batch], counts: [Size]) {
+  require are_parts(parts, classes, counts)
+  require every later in 0..classes.size {
+    every earlier in 0..later {
+      classes[earlier].padded_length < classes[later].padded_length
+    }
+  }
+
+  claim are_even(parts)
 }
