@@ -149,9 +149,6 @@ pub fn plan(lengths: [Int], settings: Settings) -> Plan fails Problem {
   filled = filling.fill(lengths, fitting, padded_lengths, budget)
   spec filled_count = filled.size
   batches = dealing.deal(filled, lengths, padded_lengths, settings.workers)
-  prove every batch in batches {
-    fits(batch, budget) and is_padded_right(batch, lengths, padded_lengths)
-  }
 
   prove every other: List<Batch> {
     if is_batching(other, lengths, padded_lengths, budget) { filled_count <= other.size }

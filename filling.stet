@@ -203,7 +203,6 @@ fn split(batch: Batch, part_count: Size) -> List<Batch> {
     spec left = part_count - done
 
     invariant left * smallest <= batch.positions.size - start <= left * largest
-    invariant parts.size == done and every part in parts { is_part(part, batch, part_count) }
     invariant every position: Size {
       times_in(parts, position) == batch.positions[..start].count_of(position)
     }

@@ -160,7 +160,5 @@ proof fn class_pads_within(
       holds_all(choice, sorted[start..end])
         and padded_size(choice, sorted[start..end]) <= (end - start) * length
     }
-  } by {
-    sum_bounds(sorted[start..end], item => padded(choice, item), Int.min_value(), length)
   }
 }

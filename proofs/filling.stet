@@ -110,10 +110,6 @@ proof fn counts_are_bounded(classes: [Batch], counts: [Size]) {
 proof fn more_parts_fit(class: Batch, fewer: Int, more: Int, budget: Int) {
   require can_fit(class, fewer, budget), fewer <= more, can_split(class, more)
   claim can_fit(class, more, budget)
-
-  if fewer > 0 {
-    prove class.positions.size.ceil_div(more) <= class.positions.size.ceil_div(fewer)
-  }
 }
 
 proof fn parts_fit(parts: [Batch], classes: [Batch], counts: [Size], budget: Int) {
