@@ -1,5 +1,5 @@
 # batching
-Groups items of different lengths, such as audio clips or sentences, into batches that need little padding. You give it the lengths, a budget per batch, and how many distinct padded lengths you allow. It chooses the lengths that need the least padding, fills the batches, and deals them to your workers so that those that run together cost about the same.
+Groups items of different lengths, such as audio clips or sentences, into batches that need little padding. You give it the lengths, a budget per batch, and how many distinct padded lengths you allow. It chooses the lengths that need the least padding, fills the batches, and deals them to your workers so that those of like cost run together.
 
 Add it with `stet add PATH/TO/THIS/FOLDER local/batching`, and then:
 
@@ -43,6 +43,8 @@ The same input always gives the same plan, so workers in separate processes can 
 
 Every worker gets the same number of batches. The exception is when each batch is down to a single item, and then the last step may be short.
 
+A plan takes the fewest steps that its padded lengths allow, and never adds one for the sake of balance. So batches of different padded lengths that run together can differ a lot in cost, which matters most if there are few steps.
+
 A million clips take about 0.3 s to plan with 30 classes, and 0.7 s with 10,000. The slowest million that we've tried, with distinct lengths that span all of Int's range, take about 4 s. Memory grows with the items, and not with the classes or the workers.
 
 ## What's proved
@@ -61,7 +63,7 @@ The proofs take Stet's standard library on trust, and assume that memory doesn't
 
 **A Plan's methods**
 - `steps` gives each batch out exactly once, and so does `batch_indexes` over all the workers. They agree on which worker runs it, and in which step.
-- No worker's total cost is above another's by more than the costliest batch.
+- No worker's total cost is above another's by more than the costliest batch. That says little if there are few steps.
 - `restore` puts each result at its own item's position, and fails only if a count is wrong. Its proofs are for Int and Text results, and the code is the same for any type.
 - `waste` is the padding divided by the batches' cost, or 0 if they cost nothing.
 - None of them panics, except that `batch_indexes` checks on every call that the worker exists.
