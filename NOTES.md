@@ -1,10 +1,7 @@
 # Notes
 
 ## Open questions
-- **Is a batch padded to its own longest item, or to its class's length?** SPEC.md says "padded to the longest", but it also limits the number of distinct padded lengths, and the two can't both hold for a class that fills several batches. The limit wins: a batch is padded to the longest item of its class, which may be in another batch. The budget and the waste are measured that way. So nine items of length 1 and one of 10, with one class and a budget of 20, get 81 of padding, where padding each batch to its own longest would need 9.
-- **Does "evenly" mean that every worker gets the same number of batches?** We take it to, since workers that run in lockstep can hang otherwise. If the last step has too few items to go round, the step before it is split too, and that can take much longer than leaving a worker idle. On two workers, batches that cost 100, 100 and 2 can become 100 beside 50 and then 50 beside 2, which takes 150 and not 102.
-- **May a plan take extra steps to make each one more even?** SPEC.md asks both for filled batches and for simultaneous ones that cost about the same. Filling wins (rule 7), so batches of different classes can differ a lot in one step. On two workers with a budget of 1,000 and two classes, 1,000 items of length 1 run beside one of length 2 and take 1,000, where two steps would take about 500. It matters most in plans with few steps.
-- **Should the workers' totals be even too?** We only balance each step, for workers that run in lockstep. Worker 0 gets the costliest batch of every step, so batches of 10, 9, 7 and 6 give two workers 17 and 15. Dealing back and forth would give 16 each, but batch i would no longer go to worker i % workers.
+None.
 
 ## Rules that always hold
 1. No batch's count times its padded length is over the budget.
@@ -15,11 +12,25 @@
 6. The recorded positions put the results back in exactly the original order.
 7. No other way of batching the items at the same padded lengths takes fewer steps.
 8. All valid input gets a plan.
+9. Shuffling costs nothing: a shuffled plan has the unshuffled plan's padding, and its steps cost the same, in another order.
+10. However often an epoch is resumed, and on whatever workers, each item that fits runs exactly once, at its first padded length and within the budget, and the results go back in exactly the original order.
+
+In a resumed plan, rules 5 and 7 are about the remaining batches, and the others are about the whole epoch.
 
 ## Other rules
+The owner has decided the first four.
+- **A batch is padded to its class's length,** and not to its own longest item, so that the limit on distinct lengths holds. The budget and the waste are measured that way. Nine items of length 1 and one of 10, with one class and a budget of 20, get 81 of padding and not 9.
+- **Every worker gets the same number of batches,** since workers that run in lockstep can hang otherwise. That can take longer than leaving one idle. On two workers, batches that cost 100, 100 and 2 can become 100 beside 50 and then 50 beside 2, which takes 150 and not 102.
+- **No step is added for balance.** On two workers with a budget of 1,000 and two classes, 1,000 items of length 1 run beside one of length 2 and take 1,000, where two steps would take about 500.
+- **Steps are balanced, and workers' totals only to within one batch.** Unshuffled, worker 0 gets the costliest batch of every step, so batches of 10, 9, 7 and 6 give two workers 17 and 15.
 - Oversized items have no say in the padded lengths, and don't count toward the waste.
 - If there are fewer distinct lengths than `max_classes`, each gets a class, and there's no padding.
 - A length may be 0. If 0 is one of the padded lengths, any number of such items fit in one batch.
 - A class is split into the fewest batches that keep to the budget, with sizes that differ by at most one. Each batch's items keep the caller's order.
 - If the last step would leave a worker idle, its items are batched again, with one batch for each worker. Each extra batch goes to the class whose batches cost the most. If that step has too few items, as few whole steps before it as will do are batched again with it.
 - No other order of the batches is quicker, but their sizes aren't searched for the quickest plan.
+- A shuffle draws three things, each fairly: which items of a class share a batch, the order of the steps, and which worker gets which batch of a step. A short last step stays last, and its batches are drawn among the lowest-numbered workers.
+- The draw depends only on what the caller gave. Another seed or epoch gives an unrelated one.
+- Resuming on as many workers leaves the remaining steps as they were. On another number, the unfinished items are batched and dealt afresh at their padded lengths, and shuffled by a new draw if the plan was.
+- A resumed plan lists the finished batches first, unchanged. Its steps and its workers' lists leave them out, and the count for the next resume is of its own steps.
+- Resuming fails if the count is negative or above the plan's steps, or else if the workers are below 1.
