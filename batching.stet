@@ -8,8 +8,10 @@ import ./classes
 import ./dealing { are_steps_even, is_costliest_first }
 import ./filling { cost_of, fits, is_padded_right, times_in }
 import ./padding { is_least, is_rising, padded, padded_size, padding_with }
+import ./shuffling
 
 pub type Batch = filling.Batch
+pub type Shuffle = shuffling.Shuffle
 
 pub data Settings {
   // The most that a batch may cost, which is its number of items times their padded length.
@@ -18,6 +20,8 @@ pub data Settings {
   max_classes: Int,
   // How many batches run at the same time.
   workers: Int = 1,
+  // A seed and an epoch to shuffle the plan by.
+  shuffle: Shuffle? = none,
 }
 
 pub type Problem =
@@ -42,10 +46,11 @@ pub type Plan {
   pub readonly item_count: Size,
   // The lengths that were chosen, in rising order.
   pub readonly padded_lengths: List<Int>,
-  // The batches from the costliest down. They're dealt like cards, so batch i goes to worker
-  // i % workers, and runs in step i / workers.
+  // The batches in running order, which is from the costliest down unless they're shuffled. They're
+  // dealt like cards, so batch i goes to worker i % workers, and runs in step i / workers.
   pub readonly batches: List<Batch>,
   pub readonly workers: Int,
+  pub readonly shuffle: Shuffle?,
   // The positions of the items that are longer than the budget, in rising order. They're in no
   // batch, and have no say in the padded lengths.
   pub readonly oversized: List<Size>,
@@ -56,7 +61,7 @@ pub type Plan {
   claim every position: Size {
     times_in(@batches, position) + @oversized.count_of(position) == Int(position < @item_count)
   }
-  claim @workers >= 1 and is_costliest_first(@batches)
+  claim @workers >= 1 and (@shuffle is not none or is_costliest_first(@batches))
   claim every batch in @batches { fits(batch, Int.max_value()) }
   claim 0 <= @padding <= cost_in(@batches)
 
@@ -148,7 +153,11 @@ pub fn plan(lengths: [Int], settings: Settings) -> Plan fails Problem {
   padded_lengths = classes.choose(fitting_lengths, settings.max_classes)
   filled = filling.fill(lengths, fitting, padded_lengths, budget)
   spec filled_count = filled.size
-  batches = dealing.deal(filled, lengths, padded_lengths, settings.workers)
+  var batches = dealing.deal(filled, lengths, padded_lengths, settings.workers)
+  if settings.shuffle is some(shuffle) {
+    batches =
+      shuffling.shuffled(batches, lengths, fitting, padded_lengths, settings.workers, shuffle)
+  }
 
   prove every other: List<Batch> {
     if is_batching(other, lengths, padded_lengths, budget) { filled_count <= other.size }
@@ -163,6 +172,7 @@ pub fn plan(lengths: [Int], settings: Settings) -> Plan fails Problem {
     padded_lengths,
     batches,
     workers: settings.workers,
+    shuffle: settings.shuffle,
     oversized,
     padding,
   }
@@ -274,7 +284,7 @@ pub fn Plan.batch_indexes(self, worker: Int) -> List<Size> {
 pub proof fn loads_are_even(planned: Plan, one: Int, other: Int) {
   require 0 <= one < planned.workers, 0 <= other < planned.workers
   claim load_of(planned.batches, planned.batch_indexes(one))
-    <= load_of(planned.batches, planned.batch_indexes(other)) + cost_at(planned.batches, 0)
+    <= load_of(planned.batches, planned.batch_indexes(other)) + top_cost(planned.batches)
 
   indexes = planned.batch_indexes(one)
   others = planned.batch_indexes(other)
@@ -406,6 +416,15 @@ pub spec fn load_of(batches: [Batch], indexes: [Size]) -> Int {
 
 pub spec fn cost_at(batches: [Batch], index: Size) -> Int {
   if index < batches.size { cost_of(batches[index]) } else { 0 }
+}
+
+// The cost of the costliest batch, or 0 if there are none.
+pub spec fn top_cost(batches: [Batch]) -> Int {
+  claim result >= 0 and every batch in batches { cost_of(batch) <= result }
+  claim result == 0 or any batch in batches { cost_of(batch) == result }
+
+  last = batches.last() else return 0
+  max(top_cost(batches[..batches.size - 1]), cost_of(last))
 }
 
 // Whether `items` has each of the values at its position.

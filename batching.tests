@@ -172,7 +172,26 @@ fn expect_rules(lengths: [Int], settings: Settings) {
   expect_even_deal(planned)
   expect planned.steps().size
     == fewest_batches(planned.batches, settings.budget).ceil_div(settings.workers)
-  if planned.steps().last() is some(step) { expect_quickest(step, settings.workers) }
+  if settings.shuffle is none {
+    expect planned.batches.is_sorted_by(batch => -batch.cost())
+    if planned.steps().last() is some(step) { expect_quickest(step, settings.workers) }
+  } else {
+    unshuffled = plan(lengths, Settings { ..settings, shuffle: none })
+    expect_same_totals(planned, unshuffled)
+    expect step_shapes(planned).sorted() == step_shapes(unshuffled).sorted()
+    expect planned.steps().map(step => step.size) == unshuffled.steps().map(step => step.size)
+  }
+}
+
+fn expect_same_totals(planned: Plan, other: Plan) {
+  expect planned.padded_lengths == other.padded_lengths and planned.oversized == other.oversized
+  expect planned.padding == other.padding and planned.waste() == other.waste()
+}
+
+// Each step's padded lengths and counts, whichever workers have them.
+fn step_shapes(planned: Plan) -> List<List<(Int, Int)>> {
+  planned.steps()
+    .map(step => step.map(batch => (batch.padded_length, Int(batch.positions.size))).sorted())
 }
 
 // Checks that the workers couldn't finish this step sooner by sharing its items in another way.
@@ -201,7 +220,6 @@ fn fewest_batches(batches: [Batch], budget: Int) -> Int {
 fn expect_even_deal(planned: Plan) {
   steps = planned.steps()
   expect steps.flat_map(step => step.list()) == planned.batches
-  expect planned.batches.is_sorted_by(batch => -batch.cost())
   expect steps.all(step => step.size == planned.workers)
     or planned.batches.all(batch => batch.positions.size == 1)
 
@@ -235,6 +253,7 @@ test "plans with many batches keep the rules" {
     budget: rng.between(1, 200),
     max_classes: rng.between(1, 8),
     workers: rng.between(1, 9),
+    shuffle: if each(false, true) { Shuffle { seed: rng.below(100), epoch: 0 } } else { none },
   })
 }
 
@@ -325,4 +344,120 @@ test "batches are split as the plain version splits them" {
   planned = plan(lengths, settings)
   expect planned.batches.map(batch => batch.cost())
     == plain_costs(lengths, planned.padded_lengths, settings)
+}
+
+const list_a: List<Int> = [3, 10, 2, 10, 3, 9, 25, 8, 1]
+
+fn plan_of_list_a(workers: Int, shuffle: Shuffle? = none) -> Plan {
+  plan(list_a, Settings { budget: 20, max_classes: 2, workers, shuffle })
+}
+
+// Checks what every plan of list A has in common.
+fn expect_list_a(planned: Plan) {
+  expect planned.padded_lengths == [3, 10] and planned.padding == 6 and planned.oversized == [6]
+  expect planned.restore(positions_in(planned.batches), [6]) == [0, 1, 2, 3, 4, 5, 6, 7, 8]
+}
+
+fn positions_in(batches: [Batch]) -> List<List<Size>> { batches.map(batch => batch.positions) }
+
+test "a plan with no seed isn't shuffled" {
+  planned = plan_of_list_a(2)
+  expect_list_a(planned)
+  expect planned.steps().map(step => positions_in(step)) == [[[1, 3], [5, 7]], [[0, 2], [4, 8]]]
+}
+
+test "each epoch has the same steps, and either can come first" {
+  var first_lengths = Set<Int>()
+  for epoch in 0..200 {
+    planned = plan_of_list_a(2, Shuffle { seed: 7, epoch })
+    expect_list_a(planned)
+    expect step_shapes(planned).sorted() == [[(3, 2), (3, 2)], [(10, 2), (10, 2)]]
+    first_lengths.add(planned.batches[0].padded_length)
+  }
+
+  expect first_lengths.size == 2
+}
+
+// The plans for epochs 0 to 2,999 of seed 1.
+fn many_epochs(lengths: [Int], settings: Settings) -> List<Plan> {
+  List.filled_by(3000, epoch => plan(lengths, Settings {
+    ..settings,
+    shuffle: Shuffle { seed: 1, epoch },
+  }))
+}
+
+test "an item shares its batch with each of the others about as often" {
+  plans = many_epochs([5, 5, 5, 5], Settings { budget: 10, max_classes: 1 })
+  for other in 1..=3 {
+    times = plans.count(planned => planned.batches.any(batch => batch.positions == [0, other]))
+    expect 850 <= times <= 1150
+  }
+}
+
+test "the order of the steps and their workers are drawn fairly" {
+  plans = many_epochs([10, 9, 7, 6], Settings { budget: 10, max_classes: 4, workers: 2 })
+  expect plans.all(planned => step_shapes(planned).has([(9, 1), (10, 1)]))
+
+  indexes = plans.filter_map(planned => planned.batches.find_where(batch => batch.cost() == 10))
+  expect 1350 <= indexes.count(index => index / 2 == 0) <= 1650
+  expect 1350 <= indexes.count(index => index % 2 == 0) <= 1650
+}
+
+// Checks that there are that many different plans, and that each comes up about as often.
+fn expect_uniform(plans: [Plan], count: Int) {
+  var times = Map<List<Batch>, Int>()
+  for planned in plans { times.increment(planned.batches) }
+  expect times.size == count
+
+  // That's four standard deviations or more.
+  mean = plans.size / count
+  expect times.values().all(each => (each - mean).abs() <= 4 * mean.isqrt())
+}
+
+test "every shuffle that the rules allow is as likely" {
+  settings = Settings { budget: 10, max_classes: 5 }
+
+  // Two steps can swap, and so can the workers of each.
+  expect_uniform(many_epochs([10, 9, 7, 6], Settings { ..settings, workers: 2 }), 2 * 2 * 2)
+
+  // Any of a class's items can be in its smaller batch, wherever that runs.
+  expect_uniform(many_epochs([5, 5, 5, 8], settings), 3 * 6)
+
+  // A short step's workers are drawn too, and any of its class's items can be in it.
+  expect_uniform(many_epochs([10, 9, 7, 7, 6], Settings { ..settings, workers: 3 }), 6 * 2 * 2)
+}
+
+test "each seed and epoch has its own plan" {
+  top = Int.max_value()
+  var shuffles: List<(Int, Int)> = [(1, 1), (1, 2), (2, 1), (0, 0), (-1, -1), (top, top)]
+
+  // The highest bits count too.
+  shuffles.extend([(1, 1 + (1 << 62)), (0, Int.min_value()), (Int.min_value(), 0)])
+
+  var seen = Set<List<Batch>>()
+  for (seed, epoch) in shuffles {
+    settings = Settings { budget: 50, max_classes: 1, workers: 2, shuffle: Shuffle { seed, epoch } }
+    planned = plan(List.filled(100, 5), settings)
+    expect step_shapes(planned) == List.filled(5, [(5, 10), (5, 10)])
+    expect plan(List.filled(100, 5), settings) == planned
+    seen.add(planned.batches)
+  }
+
+  expect seen.size == shuffles.size
+}
+
+test "a short step stays last" (shuffle: Shuffle) {
+  planned = plan([9, 8, 7], Settings { budget: 9, max_classes: 3, workers: 2, shuffle })
+  expect step_shapes(planned) == [[(8, 1), (9, 1)], [(7, 1)]]
+  expect planned.batch_indexes(0) == [0, 2] and planned.batch_indexes(1) == [1]
+}
+
+test "any shuffled plan keeps the rules" (
+  lengths: List<Length>,
+  budget: Positive,
+  max_classes: Positive,
+  workers: Positive,
+  shuffle: Shuffle,
+) {
+  expect_rules(lengths, Settings { budget, max_classes, workers, shuffle })
 }
