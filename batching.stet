@@ -44,13 +44,19 @@ Problem is Shown {
 pub type Plan {
   // How many lengths the plan was given, including the oversized ones.
   pub readonly item_count: Size,
+  // The lengths, the budget and the shuffle that it was given, which resuming needs.
+  pub readonly lengths: List<Int>,
+  pub readonly budget: Int,
+  pub readonly shuffle: Shuffle?,
   // The lengths that were chosen, in rising order.
   pub readonly padded_lengths: List<Int>,
-  // The batches in running order, which is from the costliest down unless they're shuffled. They're
-  // dealt like cards, so batch i goes to worker i % workers, and runs in step i / workers.
+  // The batches in running order. Those after the finished ones are dealt like cards, so batch
+  // finished + i goes to worker i % workers, and runs in step i / workers. They go from the
+  // costliest down, unless they're shuffled.
   pub readonly batches: List<Batch>,
+  // How many of the batches had already run when the plan was resumed. It's 0 for a new plan.
+  pub readonly finished: Size,
   pub readonly workers: Int,
-  pub readonly shuffle: Shuffle?,
   // The positions of the items that are longer than the budget, in rising order. They're in no
   // batch, and have no say in the padded lengths.
   pub readonly oversized: List<Size>,
@@ -61,7 +67,8 @@ pub type Plan {
   claim every position: Size {
     times_in(@batches, position) + @oversized.count_of(position) == Int(position < @item_count)
   }
-  claim @workers >= 1 and (@shuffle is not none or is_costliest_first(@batches))
+  claim @workers >= 1 and @finished <= @batches.size
+  claim @shuffle is not none or is_costliest_first(@batches[@finished..])
   claim every batch in @batches { fits(batch, Int.max_value()) }
   claim 0 <= @padding <= cost_in(@batches)
 
@@ -151,31 +158,49 @@ pub fn plan(lengths: [Int], settings: Settings) -> Plan fails Problem {
   (fitting, oversized) = separate(lengths, budget)
   fitting_lengths = fitting.map(position => lengths[position])
   padded_lengths = classes.choose(fitting_lengths, settings.max_classes)
-  filled = filling.fill(lengths, fitting, padded_lengths, budget)
-  spec filled_count = filled.size
-  var batches = dealing.deal(filled, lengths, padded_lengths, settings.workers)
-  if settings.shuffle is some(shuffle) {
-    batches =
-      shuffling.shuffled(batches, lengths, fitting, padded_lengths, settings.workers, shuffle)
-  }
-
-  prove every other: List<Batch> {
-    if is_batching(other, lengths, padded_lengths, budget) { filled_count <= other.size }
-  } by {
-    filling.none_has_fewer(other, lengths, fitting, padded_lengths, budget)
-  }
+  batches =
+    schedule(lengths, fitting, padded_lengths, budget, settings.workers, settings.shuffle, 0)
 
   proof padding_adds_up(batches, lengths, fitting, padded_lengths)
   padding = padding_of(batches, lengths)
   Plan {
     item_count: lengths.size,
+    lengths,
+    budget,
+    shuffle: settings.shuffle,
     padded_lengths,
     batches,
+    finished: 0,
     workers: settings.workers,
-    shuffle: settings.shuffle,
     oversized,
     padding,
   }
+}
+
+// Batches the items at these positions, and puts the batches in the order that they'll run, after
+// `finished` others.
+fn schedule(
+  lengths: [Int],
+  positions: [Size],
+  padded_lengths: [Int],
+  budget: Int,
+  workers: Int,
+  shuffle: Shuffle?,
+  finished: Size,
+) -> List<Batch> {
+  filled = filling.fill(lengths, positions, padded_lengths, budget)
+  spec filled_count = filled.size
+  dealt = dealing.deal(filled, lengths, padded_lengths, workers)
+
+  prove every other: List<Batch> {
+    if is_batching(other, lengths, padded_lengths, budget) { filled_count <= other.size }
+  } by {
+    filling.none_has_fewer(other, lengths, positions, padded_lengths, budget)
+  }
+
+  some(draw) = shuffle else return dealt
+  var rng = draw.generator(finished)
+  shuffling.shuffled(dealt, lengths, positions, padded_lengths, workers, edit rng)
 }
 
 // Returns the positions of the items that are within the budget, and those of the rest.
@@ -245,50 +270,89 @@ pub fn Plan.waste(self) -> F64 {
 }
 
 // The batches that run at the same time, step by step. Each step has them in the order of their
-// workers.
+// workers. Finished batches are in no step.
 pub fn Plan.steps(self) -> List<[Batch]> {
+  spec left = @batches[@finished..]
+
   claim never panics
 
-  // Each batch is in exactly one step, and only the last step can be short.
-  claim result.flat_map(step => step) == @batches
-  claim result.size == @batches.size.ceil_div(@workers)
+  // Each remaining batch is in exactly one step, and only the last step can be short.
+  claim result.flat_map(step => step) == left
+  claim result.size == left.size.ceil_div(@workers)
   claim every number, step in result {
-    step.size == min(@workers, @batches.size - number * @workers)
-      and every worker, batch in step { batch == @batches[number * @workers + worker] }
+    step.size == min(@workers, left.size - number * @workers)
+      and every worker, batch in step { batch == left[number * @workers + worker] }
   }
 
-  proof steps_are_full(@batches, @workers)
-  @batches.chunks(@workers).list()
+  proof steps_are_full(left, @workers)
+  @batches[@finished..].chunks(@workers).list()
 }
 
-// The indexes in `batches` of one worker's batches, step by step. Workers are numbered from 0.
+// The indexes in `batches` of one worker's remaining batches, step by step. Workers are numbered
+// from 0.
 pub fn Plan.batch_indexes(self, worker: Int) -> List<Size> {
   require 0 <= worker < @workers
 
   claim never panics
 
-  // Each batch goes to exactly one worker, once, and there are no other indexes.
+  // Each remaining batch goes to exactly one worker, once, and there are no other indexes.
   claim every index: Size {
-    result.count_of(index) == Int(index < @batches.size and index % @workers == worker)
+    result.count_of(index)
+      == Int(@finished <= index < @batches.size and (index - @finished) % @workers == worker)
   }
 
-  claim result.size == (@batches.size - worker).ceil_div(@workers)
-  claim every step, index in result { index == step * @workers + worker }
+  claim result.size == (@batches.size - @finished - worker).ceil_div(@workers)
+  claim every step, index in result { index == @finished + step * @workers + worker }
 
   var indexes = List<Size>()
-  for index in worker..@batches.size by @workers { indexes.push(index) }
+  for at in worker..@batches.size - @finished by @workers { indexes.push(@finished + at) }
   indexes
 }
 
-// No worker gets more than one batch's worth of work more than another.
+// No worker gets more than one remaining batch's worth of work more than another.
 pub proof fn loads_are_even(planned: Plan, one: Int, other: Int) {
   require 0 <= one < planned.workers, 0 <= other < planned.workers
   claim load_of(planned.batches, planned.batch_indexes(one))
-    <= load_of(planned.batches, planned.batch_indexes(other)) + top_cost(planned.batches)
+    <= load_of(planned.batches, planned.batch_indexes(other))
+      + top_cost(planned.batches[planned.finished..])
 
   indexes = planned.batch_indexes(one)
   others = planned.batch_indexes(other)
   load_is_a_step_behind(planned.batches, indexes, others)
+}
+
+// Says why a plan couldn't be resumed. The first case holds how many steps the plan has.
+pub type ResumeProblem = finished_steps_out_of_range(Size) | workers_below_one
+
+ResumeProblem is Shown {
+  fn text(self) -> Text {
+    match self {
+      :finished_steps_out_of_range(most) =>
+        "the number of finished steps has to be from 0 to {most}"
+      :workers_below_one => "{Problem.workers_below_one}"
+    }
+  }
+}
+
+// Returns a plan for the rest of the epoch, once that many of this plan's own steps have finished.
+// It lists all the finished batches first, so `restore` takes their saved results as they are.
+pub fn Plan.resume(self, finished_steps: Int, workers: Int) -> Plan fails ResumeProblem {
+  left = @batches.size - @finished
+  step_count = left.ceil_div(@workers)
+  if not 0 <= finished_steps <= step_count { fail :finished_steps_out_of_range(step_count) }
+  if workers < 1 { fail :workers_below_one }
+
+  // The last step may be short.
+  finished = @finished + min(finished_steps * @workers, left)
+  if workers == @workers { return Plan { ..self, finished } }
+
+  var positions = @batches[finished..].flat_map(batch => batch.positions)
+  positions.sort()
+  var batches = copy @batches[..finished]
+  batches.append(
+    schedule(@lengths, positions, @padded_lengths, @budget, workers, @shuffle, finished)
+  )
+  Plan { ..self, batches, finished, workers }
 }
 
 // Says how the results that were given to `restore` differ in number from the plan.

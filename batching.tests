@@ -140,6 +140,18 @@ test "results that don't match the plan are refused" {
 // Checks a plan against the rules in NOTES.md. classes.tests checks that the padding is the least.
 fn expect_rules(lengths: [Int], settings: Settings) {
   planned = plan(lengths, settings)
+  expect planned.finished == 0
+  expect_epoch_rules(planned, lengths, settings)
+  if settings.shuffle is not none {
+    unshuffled = plan(lengths, Settings { ..settings, shuffle: none })
+    expect_same_totals(planned, unshuffled)
+    expect_same_steps(planned, unshuffled)
+  }
+}
+
+// The rules that a plan keeps whether it's new or resumed.
+fn expect_epoch_rules(planned: Plan, lengths: [Int], settings: Settings) {
+  expect planned.workers == settings.workers
   expect planned.padded_lengths.size <= settings.max_classes
   expect Set.of(planned.batches.map(batch => batch.padded_length)) == Set.of(planned.padded_lengths)
 
@@ -170,17 +182,17 @@ fn expect_rules(lengths: [Int], settings: Settings) {
   expect planned.restore(results, planned.oversized.map(position => names[position])) == names
 
   expect_even_deal(planned)
-  expect planned.steps().size
-    == fewest_batches(planned.batches, settings.budget).ceil_div(settings.workers)
+  left = planned.batches[planned.finished..]
+  expect planned.steps().size == fewest_batches(left, settings.budget).ceil_div(settings.workers)
   if settings.shuffle is none {
-    expect planned.batches.is_sorted_by(batch => -batch.cost())
+    expect left.is_sorted_by(batch => -batch.cost())
     if planned.steps().last() is some(step) { expect_quickest(step, settings.workers) }
-  } else {
-    unshuffled = plan(lengths, Settings { ..settings, shuffle: none })
-    expect_same_totals(planned, unshuffled)
-    expect step_shapes(planned).sorted() == step_shapes(unshuffled).sorted()
-    expect planned.steps().map(step => step.size) == unshuffled.steps().map(step => step.size)
   }
+}
+
+fn expect_same_steps(shuffled: Plan, unshuffled: Plan) {
+  expect step_shapes(shuffled).sorted() == step_shapes(unshuffled).sorted()
+  expect shuffled.steps().map(step => step.size) == unshuffled.steps().map(step => step.size)
 }
 
 fn expect_same_totals(planned: Plan, other: Plan) {
@@ -219,9 +231,10 @@ fn fewest_batches(batches: [Batch], budget: Int) -> Int {
 
 fn expect_even_deal(planned: Plan) {
   steps = planned.steps()
-  expect steps.flat_map(step => step.list()) == planned.batches
+  left = planned.batches[planned.finished..]
+  expect steps.flat_map(step => step.list()) == left
   expect steps.all(step => step.size == planned.workers)
-    or planned.batches.all(batch => batch.positions.size == 1)
+    or left.all(batch => batch.positions.size == 1)
 
   // Any workers after these have no batches, like the last of these.
   loads = List.filled_by(min(planned.workers, planned.batches.size + 1), worker => {
@@ -230,7 +243,7 @@ fn expect_even_deal(planned: Plan) {
     own.sum(batch => i128(batch.cost()))
   })
 
-  costliest = planned.batches.map(batch => batch.cost()).max() else 0
+  costliest = left.map(batch => batch.cost()).max() else 0
   expect loads.all(load => loads.all(other => load - other <= costliest))
 }
 
@@ -460,4 +473,144 @@ test "any shuffled plan keeps the rules" (
   shuffle: Shuffle,
 ) {
   expect_rules(lengths, Settings { budget, max_classes, workers, shuffle })
+}
+
+test "the unfinished items are batched again for more workers" {
+  planned = plan_of_list_a(1)
+  resumed = planned.resume(1, 3)
+  expect_list_a(resumed)
+  expect positions_in(resumed.batches) == [[1, 3], [0, 2, 4, 8], [5], [7]] and resumed.finished == 1
+  expect resumed.steps().map(step => positions_in(step)) == [[[0, 2, 4, 8], [5], [7]]]
+  expect [0, 1, 2].map(worker => resumed.batch_indexes(worker)) == [[1], [2], [3]]
+  expect resumed.restore(positions_in(resumed.batches[1..]), [6]) fails :batch_count(Counts {
+    expected: 4,
+    found: 3,
+  })
+
+  // The old plan is as it was.
+  expect_list_a(planned)
+  expect planned.steps().map(step => positions_in(step)) == [[[1, 3]], [[5, 7]], [[0, 2, 4, 8]]]
+}
+
+test "a padded length stays in the plan when all of its items have finished" {
+  resumed = plan_of_list_a(1).resume(2, 2)
+  expect_list_a(resumed)
+  expect resumed.finished == 2
+  expect resumed.steps().map(step => positions_in(step)) == [[[0, 2], [4, 8]]]
+  expect step_shapes(resumed) == [[(3, 2), (3, 2)]]
+}
+
+test "a shuffled plan can be resumed, and resumed again" {
+  planned = plan(List.filled(24, 10), Settings {
+    budget: 30,
+    max_classes: 1,
+    workers: 2,
+    shuffle: Shuffle { seed: 5, epoch: 3 },
+  })
+
+  expect step_shapes(planned) == List.filled(4, List.filled(2, (10, 3)))
+  expect planned.resume(1, 2).steps() == planned.steps()[1..]
+
+  once = planned.resume(1, 3)
+  expect once.finished == 2 and step_shapes(once) == List.filled(2, List.filled(3, (10, 3)))
+
+  twice = once.resume(1, 4)
+  expect twice.finished == 5 and twice.batches.size == 9
+  expect step_shapes(twice) == [[(10, 2), (10, 2), (10, 2), (10, 3)]]
+  expect twice.batches.flat_map(batch => batch.positions).sorted()
+    == List.filled_by(24, position => Size(position))
+}
+
+test "a bad count of steps is refused, and then a bad number of workers" {
+  planned = plan_of_list_a(1)
+  count = each(-1, 4, Int.min_value(), Int.max_value())
+  expect planned.resume(count, each(0, 1, 2)) fails :finished_steps_out_of_range(3)
+  expect planned.resume(1, each(0, -1)) fails :workers_below_one
+  expect planned.resume(1, 1).resume(3, 1) fails :finished_steps_out_of_range(2)
+  expect "{ResumeProblem.finished_steps_out_of_range(3)}"
+    == "the number of finished steps has to be from 0 to 3"
+  expect "{ResumeProblem.workers_below_one}" == "there has to be at least 1 worker"
+}
+
+test "resuming after the last step leaves none" {
+  workers = each(1, 5, Int.max_value())
+  resumed = plan_of_list_a(1).resume(3, workers)
+  expect_list_a(resumed)
+  expect resumed.finished == 3 and resumed.batches.size == 3 and resumed.steps() == []
+  for worker in 0..min(workers, 5) { expect resumed.batch_indexes(worker) == [] }
+  expect resumed.batch_indexes(workers - 1) == []
+}
+
+test "a short last step finishes only the batches that it has" {
+  planned =
+    plan([9, 8, 7], Settings { budget: 9, max_classes: 3, workers: each(2, Int.max_value()) })
+
+  expect planned.resume(planned.steps().size, each(1, 2)).finished == 3
+}
+
+test "a shuffled plan of no items can be resumed" (shuffle: Shuffle, workers: Positive) {
+  planned = plan([], Settings { budget: 1, max_classes: 1, shuffle })
+  expect planned.steps() == [] and planned.resume(0, workers).steps() == []
+}
+
+// Any one of the four items can finish first, and the other three can then run in any order.
+test "a resumed plan is shuffled fairly, whichever items finished" {
+  plans = many_epochs([5, 5, 5, 5], Settings { budget: 5, max_classes: 1 })
+  expect_uniform(plans.map(planned => planned.resume(1, 2)), 4 * 6)
+}
+
+// Resumes a plan once for each restart, which gives its workers and picks how many steps finished.
+fn expect_restarts(lengths: [Int], settings: Settings, restarts: [(Size, Positive)]) {
+  var planned = plan(lengths, settings), ran = List<Batch>()
+  for (pick, workers) in restarts {
+    count = pick % (planned.steps().size + 1)
+    for step in planned.steps()[..count] { ran.extend(step) }
+
+    resumed = planned.resume(count, workers)
+    expect resumed == planned.resume(count, workers)
+    expect resumed.batches[..resumed.finished] == ran
+    expect_epoch_rules(resumed, lengths, Settings { ..settings, workers })
+    expect_same_totals(resumed, planned)
+    if workers == planned.workers {
+      expect resumed.steps() == planned.steps()[count..]
+    } else {
+      expect_dealt_afresh(resumed, settings)
+    }
+
+    planned = resumed
+  }
+}
+
+// Checks the remaining steps against a new plan for just their items, already padded.
+fn expect_dealt_afresh(resumed: Plan, settings: Settings) {
+  lengths = resumed.batches[resumed.finished..].flat_map(
+    batch => List.filled(batch.positions.size, batch.padded_length)
+  )
+  fresh = plan(lengths, Settings { ..settings, workers: resumed.workers, shuffle: none })
+  expect_same_steps(resumed, fresh)
+}
+
+test "any plan keeps the rules through any restarts" (
+  lengths: List<Length>,
+  budget: Positive,
+  max_classes: Positive,
+  workers: Positive,
+  shuffle: Shuffle?,
+  restarts: List<(Size, Positive)>,
+) {
+  expect_restarts(lengths, Settings { budget, max_classes, workers, shuffle }, restarts)
+}
+
+test "plans with many batches keep the rules through restarts" {
+  var rng = random.new(each(0..200))
+  lengths = List.filled_by(rng.below(150), _ => rng.below(rng.between(1, 60)))
+  settings = Settings {
+    budget: rng.between(1, 200),
+    max_classes: rng.between(1, 8),
+    workers: rng.between(1, 5),
+    shuffle: if each(false, true) { Shuffle { seed: rng.below(100), epoch: 0 } } else { none },
+  }
+
+  restarts = List.filled_by(5, _ => (Size(rng.below(6)), Positive(rng.between(1, 5))))
+  expect_restarts(lengths, settings, restarts)
 }

@@ -7,6 +7,20 @@ import ./filling { Batch }
 // Names one of the ways to shuffle a plan. Both can be any number.
 pub data Shuffle { seed: Int, epoch: Int }
 
+// Returns the generator for what's left of an epoch after that many batches. A resumed plan needs
+// one of its own, since the numbers that chose which items are left can't order them fairly.
+pub fn Shuffle.generator(self, finished: Size) -> random.Rng {
+  // Each number is scrambled before the next is mixed in, so that no change to one is undone by a
+  // simple change to another. `random.stream` would repeat itself for epochs that are 2^62 apart.
+  var key: u64 = 0
+  for number in [@seed, @epoch, finished] {
+    var scrambler = random.new(key ^ u64.wrap(number))
+    key = scrambler.next()
+  }
+
+  random.new(key)
+}
+
 // What a shuffle keeps of a batch.
 pub data Shape { padded_length: Int, count: Size }
 
@@ -22,25 +36,12 @@ pub fn shuffled(
   positions: [Size],
   padded_lengths: [Int],
   workers: Int,
-  shuffle: Shuffle,
+  edit rng: random.Rng,
 ) -> List<Batch> {
-  var rng = generator(shuffle)
   shapes = draw_order(batches.size, workers, edit rng).map(index => shape_of(batches[index]))
   var seats = list_seats(shapes, padded_lengths)
   for edit class_seats in seats { rng.shuffle(edit class_seats) }
   seat_items(shapes, seats, lengths, positions, padded_lengths)
-}
-
-// Each number is scrambled before the next is mixed in, so that no change to one is undone by a
-// simple change to another. `random.stream` would repeat itself for epochs that are 2^62 apart.
-fn generator(shuffle: Shuffle) -> random.Rng {
-  var key: u64 = 0
-  for number in [shuffle.seed, shuffle.epoch] {
-    var scrambler = random.new(key ^ u64.wrap(number))
-    key = scrambler.next()
-  }
-
-  random.new(key)
 }
 
 // Returns the indexes of that many batches, in the order that they'll run. A short step stays last.
