@@ -27,25 +27,91 @@ fn main() {
 demo/main.stet is a longer program, which runs the batches worker by worker.
 
 ## The plan
-`plan(lengths, settings)` fails if a length is negative or a setting is below 1. Lengths can be in any unit, as long as the budget is in the same one. `workers` is 1 if you leave it out.
+`plan(lengths, settings)` fails if a length is negative or a setting is below 1. Lengths can be in any unit, as long as the budget is in the same one. `workers` is 1 if you leave it out, and nothing is shuffled unless you give a `shuffle`.
 
 | In a Plan | What it is |
 |-|-|
 | `padded_lengths` | The chosen lengths, in rising order. Each item is padded to the shortest that holds it. |
-| `batches` | The batches, from the costliest down. Each has a `padded_length`, its items' `positions` in your list, and a `cost()`, which is its count times its padded length. |
+| `batches` | The batches in running order, which is from the costliest down in a new, unshuffled plan. Each has a `padded_length`, its items' `positions` in your list, and a `cost()`, which is its count times its padded length. |
+| `finished` | How many of the batches had run before the plan was resumed. They come first, and are in no step and no worker's list. |
 | `oversized` | The positions of the items that are longer than the budget. |
 | `padding`, `waste()` | The total padding, and its share of the batches' cost, from 0 to 1. |
 | `steps()` | For each step, the batches that run at the same time, one for each worker. |
 | `batch_indexes(worker)` | The indexes in `batches` of that worker's batches. Workers are numbered from 0. |
 | `restore(results, oversized_results)` | Takes a list of results for each batch, and a result for each oversized item, and returns them all in the original order. It fails if any count is wrong. |
+| `resume(finished_steps, workers)` | A plan for the rest of the epoch, as described below. |
+| `lengths`, `budget`, `workers`, `shuffle` | What it was given. |
 
-The same input always gives the same plan, so workers in separate processes can each work it out. Nothing is shuffled: to vary the batches between training runs, shuffle your items first, and run the steps in any order.
+The same input always gives the same plan, so workers in separate processes can each work it out.
 
 Every worker gets the same number of batches. The exception is when each batch is down to a single item, and then the last step may be short.
 
 A plan takes the fewest steps that its padded lengths allow, and never adds one for the sake of balance. So batches of different padded lengths that run together can differ a lot in cost, which matters most if there are few steps.
 
 A million clips take about 0.3 s to plan with 30 classes, and 0.7 s with 10,000. The slowest million that we've tried, with distinct lengths that span all of Int's range, take about 4 s. Memory grows with the items, and not with the classes or the workers.
+
+## Training
+**To shuffle,** add `shuffle: Shuffle { seed, epoch }` to the settings. Both can be any Int. They decide which items of a class share a batch, the order of the steps, and which worker gets which batch of a step. The padding is the unshuffled plan's, and so are each step's padded lengths and counts. A short last step stays last, on the lowest-numbered workers.
+
+**To resume,** call `plan.resume(finished_steps, workers)`, which leaves the old plan as it was. It fails if the count is negative or above the plan's steps, or else if `workers` is below 1.
+- On as many workers, the remaining steps are exactly as they were. On another number, the unfinished items are batched and dealt again, and shuffled if the plan was. Each keeps its padded length.
+- `batches` starts with the finished ones, in their old order, and `restore` takes results for those too. The padded lengths, padding, waste and oversized items are still the whole epoch's.
+- A resumed plan can be resumed, and the count is then of its own steps.
+
+A restarted process has to work out the old plan first, **with the workers that the epoch began on,** and then repeat each resume. So save those numbers, as this job does (demo/training.stet):
+
+```stet
+import local/batching { Batch, Settings, Shuffle }
+
+const lengths: List<Int> = [3, 10, 2, 10, 3, 9, 25, 8, 1]
+
+// What the job saves after each step. It has a run for each start or restart within the epoch.
+data Checkpoint { epoch: Int = 0, runs: List<Run> = [], results: List<List<Int>> = [] }
+data Run { workers: Int, steps: Int = 0 }
+
+// Stands in for a model, which gives a result for each item.
+fn learn_from(batch: Batch) -> List<Int> { batch.positions.map(position => lengths[position]) }
+
+// Trains until two epochs are done, or the job has taken `step_limit` steps.
+fn train(edit saved: Checkpoint, workers: Int, step_limit: Int) {
+  var steps_taken = 0
+  while saved.epoch < 2 {
+    saved.runs.push(Run { workers })
+
+    // Plan the epoch as it began, and then resume it once for each restart.
+    var plan = batching.plan(lengths, Settings {
+      budget: 20,
+      max_classes: 2,
+      workers: saved.runs[0].workers,
+      shuffle: Shuffle { seed: 7, epoch: saved.epoch },
+    })
+
+    for at in 1..saved.runs.size {
+      plan = plan.resume(saved.runs[at - 1].steps, saved.runs[at].workers)
+    }
+
+    for step in plan.steps() {
+      if steps_taken == step_limit { return }
+      Console.print("epoch {saved.epoch}: {step.map(batch => batch.positions)}")
+      for batch in step { saved.results.push(learn_from(batch)) }
+      saved.runs[saved.runs.size - 1].steps += 1
+      steps_taken += 1
+    }
+
+    results = plan.restore(copy saved.results, plan.oversized.map(_ => -1))
+    Console.print("results: {results}")
+    saved = Checkpoint { epoch: saved.epoch + 1 }
+  }
+}
+
+fn main() {
+  var saved = Checkpoint {}
+  train(edit saved, workers: 2, step_limit: 1)
+  train(edit saved, workers: 1, step_limit: 100)
+}
+```
+
+Shuffling a million clips adds 0.1 to 0.2 s to their plan, and resuming them takes 0.1 to 0.3 s. The slowest that we've tried, with a million classes, take about 0.9 s to plan shuffled and 1.2 s to resume, against 0.3 s to plan unshuffled.
 
 ## What's proved
 The proofs take Stet's standard library on trust, and assume that memory doesn't run out.

@@ -344,7 +344,7 @@ pub fn Plan.resume(self, finished_steps: Int, workers: Int) -> Plan fails Resume
 
   // The last step may be short.
   finished = @finished + min(finished_steps * @workers, left)
-  if workers == @workers { return Plan { ..self, finished } }
+  if workers == @workers { return Plan { ..copy self, finished } }
 
   var positions = @batches[finished..].flat_map(batch => batch.positions)
   positions.sort()
@@ -352,7 +352,7 @@ pub fn Plan.resume(self, finished_steps: Int, workers: Int) -> Plan fails Resume
   batches.append(
     schedule(@lengths, positions, @padded_lengths, @budget, workers, @shuffle, finished)
   )
-  Plan { ..self, batches, finished, workers }
+  Plan { ..copy self, batches, finished, workers }
 }
 
 // Says how the results that were given to `restore` differ in number from the plan.

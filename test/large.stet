@@ -1,34 +1,50 @@
-// Plans a million items of several kinds, checks that they come back in order, and prints the
-// times.
-import batching { Settings }
+// Plans, shuffles and resumes a million items of several kinds, checks that they come back in
+// order, and prints the times.
+import batching { Plan, Settings, Shuffle }
 import random
 
 const item_count = 1_000_000
 
 fn check(name: Str, lengths: [Int], settings: Settings) {
+  plan = checked(name, settings, () => batching.plan(lengths, settings))
+  shuffled = checked("  shuffled", settings, () => batching.plan(lengths, Settings {
+    ..settings,
+    shuffle: Shuffle { seed: 1, epoch: 2 },
+  }))
+
+  more = Settings { ..settings, workers: settings.workers + 1 }
+  resumed = checked("  resumed", more, () => plan.resume(1, more.workers))
+  both = checked("  shuffled and resumed", more, () => shuffled.resume(1, more.workers))
+  if [shuffled.waste(), resumed.waste(), both.waste()].any(waste => waste != plan.waste()) {
+    panic("the waste changed")
+  }
+}
+
+fn checked<E>(name: Str, settings: Settings, make: fn() -> Plan fails E) -> Plan {
   start = Clock.monotonic()
-  plan = batching.plan(lengths, settings)
+  plan = make()
   elapsed = Clock.monotonic() - start
 
   if plan.padded_lengths.size != settings.max_classes { panic("a class wasn't used") }
-  if plan.batches.size % settings.workers != 0 { panic("a worker is idle") }
+  if (plan.batches.size - plan.finished) % settings.workers != 0 { panic("a worker is idle") }
   if plan.batches.any(batch => batch.cost() > settings.budget) { panic("a batch is over budget") }
 
   restored = plan.restore(plan.batches.map(batch => batch.positions), plan.oversized)
-  if restored != List.filled_by(lengths.size, position => Size(position)) {
+  if restored != List.filled_by(item_count, position => Size(position)) {
     panic("the order was lost")
   }
 
   var busy: i128 = 0, total: i128 = 0
   for step in plan.steps() {
     busy += step.sum(batch => i128(batch.cost()))
-    total += i128(step[0].cost()) * settings.workers
+    total += i128(step.map(batch => batch.cost()).max() else 0) * settings.workers
   }
 
   waiting = (100.0 * F64(total - busy) / F64(total)).to_fixed(3)
   Console.print(
     "{name}: {elapsed.ms()} ms, {(100.0 * plan.waste()).to_fixed(2)}% padding, {waiting}% waiting"
   )
+  plan
 }
 
 fn main() {
