@@ -5,10 +5,12 @@ pub module
 part proofs/batching
 
 import ./classes
-import ./dealing { are_steps_even, is_costliest_first }
-import ./filling { cost_of, fits, is_padded_right, times_in }
+import ./dealing {
+  are_classed, are_steps_even, are_within, is_balanced, is_costliest_first, is_filled,
+}
+import ./filling { are_held, are_in_order, cost_of, fits, is_padded_right, times_in }
 import ./padding { is_least, is_rising, padded, padded_size, padding_with }
-import ./shuffling
+import ./shuffling { have_same_steps }
 
 pub type Batch = filling.Batch
 pub type Shuffle = shuffling.Shuffle
@@ -67,10 +69,17 @@ pub type Plan {
   claim every position: Size {
     times_in(@batches, position) + @oversized.count_of(position) == Int(position < @item_count)
   }
-  claim @workers >= 1 and @finished <= @batches.size
+  claim @workers >= 1 and @budget >= 1 and @finished <= @batches.size
+  claim @item_count == @lengths.size and every length in @lengths { length >= 0 }
+  claim is_rising(@padded_lengths) and every length in @padded_lengths { length >= 0 }
+  // However it was shuffled or resumed, it holds each item that fits once, within the budget.
+  claim is_batching(@batches, @lengths, @padded_lengths, @budget)
+  claim are_classed(@batches, @lengths, @padded_lengths) and are_in_order(@batches)
+  claim @padding == padding_in(@batches, @lengths) and 0 <= @padding <= cost_in(@batches)
+  // The rules on filling and balance are about the batches that are still to run.
+  claim is_filled(@batches[@finished..], @lengths, @padded_lengths, @budget, @workers)
+  claim is_balanced(@batches[@finished..], @workers)
   claim @shuffle is not none or is_costliest_first(@batches[@finished..])
-  claim every batch in @batches { fits(batch, Int.max_value()) }
-  claim 0 <= @padding <= cost_in(@batches)
 
 // Plans the batches for items with these lengths. The same arguments always give the same plan.
 pub fn plan(lengths: [Int], settings: Settings) -> Plan fails Problem {
@@ -84,6 +93,13 @@ pub fn plan(lengths: [Int], settings: Settings) -> Plan fails Problem {
       or lengths.any(length => length < 0))
   claim if succeeds {
     result.item_count == lengths.size and result.workers == settings.workers
+  }
+
+  claim if succeeds {
+    result.lengths == lengths
+      and result.budget == settings.budget
+      and result.shuffle == settings.shuffle
+      and result.finished == 0
   }
 
   // No batch is empty or over the budget, and no item is cut short.
@@ -188,19 +204,69 @@ fn schedule(
   shuffle: Shuffle?,
   finished: Size,
 ) -> List<Batch> {
+  proved require workers >= 1 and budget >= 1
+  proved require is_rising(padded_lengths) and every length in padded_lengths { length >= 0 }
+  proved require is_rising(positions) and are_held(lengths, positions, padded_lengths)
+  proved require every position in positions { padded(padded_lengths, lengths[position]) <= budget }
+  claim never panics
+  claim every position: Size { times_in(result, position) == positions.count_of(position) }
+  claim are_within(result, lengths, padded_lengths, budget)
+  claim are_classed(result, lengths, padded_lengths) and are_in_order(result)
+  claim is_filled(result, lengths, padded_lengths, budget, workers)
+  claim is_balanced(result, workers) and (shuffle is not none or is_costliest_first(result))
+
+  spec unshuffled = dealing.deal(
+    filling.fill(lengths, positions, padded_lengths, budget),
+    lengths,
+    padded_lengths,
+    workers,
+  )
+  claim if shuffle is none {
+    identical(result, unshuffled)
+  } else {
+    have_same_steps(result, unshuffled, workers)
+  }
+
   filled = filling.fill(lengths, positions, padded_lengths, budget)
   spec filled_count = filled.size
   dealt = dealing.deal(filled, lengths, padded_lengths, workers)
 
   prove every other: List<Batch> {
-    if is_batching(other, lengths, padded_lengths, budget) { filled_count <= other.size }
+    if are_within(other, lengths, padded_lengths, budget)
+        and dealing.have_same_items(other, dealt) {
+      filled_count <= other.size
+    }
   } by {
     filling.none_has_fewer(other, lengths, positions, padded_lengths, budget)
   }
 
+  prove is_filled(dealt, lengths, padded_lengths, budget, workers)
+  proof dealing.sorted_steps_are_apart(dealt, workers)
   some(draw) = shuffle else return dealt
   var rng = draw.generator(finished)
-  shuffling.shuffled(dealt, lengths, positions, padded_lengths, workers, edit rng)
+  shuffled = shuffling.shuffled(dealt, lengths, positions, padded_lengths, workers, edit rng)
+  proof shuffling.balance_is_kept(shuffled, dealt, workers, budget)
+  shuffled
+}
+
+// A shuffled plan has the unshuffled plan's padding, and its steps in some order.
+pub proof fn shuffling_costs_nothing(lengths: [Int], settings: Settings) {
+  require settings.shuffle is not none
+  claim if plan(lengths, settings) returns shuffled {
+    if plan(lengths, Settings { ..settings, shuffle: none }) returns unshuffled {
+      shuffled.padded_lengths == unshuffled.padded_lengths
+        and shuffled.padding == unshuffled.padding
+        and cost_in(shuffled.batches) == cost_in(unshuffled.batches)
+        and shuffled.oversized == unshuffled.oversized
+        and have_same_steps(shuffled.batches, unshuffled.batches, settings.workers)
+    }
+  }
+
+  if plan(lengths, settings) returns shuffled {
+    if plan(lengths, Settings { ..settings, shuffle: none }) returns unshuffled {
+      totals_are_equal(shuffled.batches, unshuffled.batches, lengths, shuffled.padded_lengths)
+    }
+  }
 }
 
 // Returns the positions of the items that are within the budget, and those of the rest.
@@ -318,7 +384,7 @@ pub proof fn loads_are_even(planned: Plan, one: Int, other: Int) {
 
   indexes = planned.batch_indexes(one)
   others = planned.batch_indexes(other)
-  load_is_a_step_behind(planned.batches, indexes, others)
+  loads_are_close(planned.batches, planned.finished, planned.workers, one, other, indexes, others)
 }
 
 // Says why a plan couldn't be resumed. The first case holds how many steps the plan has.
@@ -337,21 +403,63 @@ ResumeProblem is Shown {
 // Returns a plan for the rest of the epoch, once that many of this plan's own steps have finished.
 // It lists all the finished batches first, so `restore` takes their saved results as they are.
 pub fn Plan.resume(self, finished_steps: Int, workers: Int) -> Plan fails ResumeProblem {
+  spec steps_before = (@batches.size - @finished).ceil_div(@workers)
+
+  claim never panics
+  claim terminates
+  claim fails == (finished_steps < 0 or finished_steps > steps_before or workers < 1)
+
+  // It's a plan for the same items at the same padded lengths, so Plan's claims say that each of
+  // them is still in exactly one batch, at its first padded length and within the budget.
+  claim if succeeds {
+    result.lengths == @lengths
+      and result.padded_lengths == @padded_lengths
+      and result.budget == @budget
+      and result.shuffle == @shuffle
+      and result.workers == workers
+  }
+
+  claim if succeeds {
+    result.oversized == @oversized
+      and result.padding == @padding
+      and cost_in(result.batches) == cost_in(@batches)
+  }
+
+  // The batches that ran are the finished ones, unchanged, so none runs again and none is skipped.
+  claim if succeeds {
+    result.finished == min(@finished + finished_steps * @workers, @batches.size)
+      and result.batches[..result.finished] == @batches[..result.finished]
+  }
+
+  claim if succeeds and workers == @workers { result.batches == @batches }
+
   left = @batches.size - @finished
   step_count = left.ceil_div(@workers)
   if not 0 <= finished_steps <= step_count { fail :finished_steps_out_of_range(step_count) }
   if workers < 1 { fail :workers_below_one }
 
   // The last step may be short.
-  finished = @finished + min(finished_steps * @workers, left)
-  if workers == @workers { return Plan { ..copy self, finished } }
+  newly_finished = min(finished_steps * @workers, left)
+  finished = @finished + newly_finished
+  if workers == @workers {
+    spec rest = @batches[@finished..]
+    proof dealing.rest_is_balanced(rest, workers, finished_steps, newly_finished)
+    proof dealing.rest_is_filled(
+      rest, @lengths, @padded_lengths, @budget, workers, finished_steps, newly_finished,
+    )
+    prove identical(rest[newly_finished..], @batches[finished..])
+    return Plan { ..copy self, finished }
+  }
 
-  var positions = @batches[finished..].flat_map(batch => batch.positions)
-  positions.sort()
+  positions = dealing.positions_of(@batches[finished..])
+  proof items_are_held(@batches[finished..], @lengths, positions, @padded_lengths, @budget)
+  rest = schedule(@lengths, positions, @padded_lengths, @budget, workers, @shuffle, finished)
+  spec rescheduled = rest
   var batches = copy @batches[..finished]
-  batches.append(
-    schedule(@lengths, positions, @padded_lengths, @budget, workers, @shuffle, finished)
-  )
+  batches.append(rest)
+  prove identical(batches[finished..], rescheduled)
+  prove is_batching(batches, @lengths, @padded_lengths, @budget)
+  proof totals_are_equal(batches, @batches, @lengths, @padded_lengths)
   Plan { ..copy self, batches, finished, workers }
 }
 

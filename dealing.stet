@@ -1,6 +1,8 @@
 // Orders batches so that they can be dealt to workers like cards. Each round of the deal is a step,
 // whose batches run at the same time.
 
+part proofs/dealing
+
 import ./filling {
   Batch, are_even, are_in_order, cost_of, fits, is_padded_right, items_in, times_in,
 }
@@ -84,17 +86,28 @@ fn refill(batches: [Batch], lengths: [Int], padded_lengths: [Int], extra: Int) -
   claim every batch in result { cost_of(batch) <= cost_of(batches[0]) }
   claim every position: Size { times_in(result, position) == times_in(batches, position) }
 
-  joined = batches.flat_map(batch => batch.positions)
-  positions = joined.sorted()
-  proof filling.joined_has_each(batches)
-  prove every position: Size { times_in(batches, position) == positions.count_of(position) }
-  proof sorted_rises(positions)
+  positions = positions_of(batches)
   prove fits(batches[0], Int.max_value())
   ceiling = batches[0].cost()
   prove every batch in batches { fits(batch, ceiling) and batch.padded_length <= ceiling }
   proof filling.none_has_fewer(batches, lengths, positions, padded_lengths, ceiling)
   prove batches.size <= items_in(batches) == positions.size
   filling.fill(lengths, positions, padded_lengths, ceiling, batches.size + extra)
+}
+
+// The positions of all their items, in rising order.
+pub fn positions_of(batches: [Batch]) -> List<Size> {
+  proved require every position: Size { times_in(batches, position) <= 1 }
+  claim never panics
+  claim is_rising(result) and result.size == items_in(batches)
+  claim every position: Size { times_in(batches, position) == result.count_of(position) }
+
+  joined = batches.flat_map(batch => batch.positions)
+  positions = joined.sorted()
+  proof filling.joined_has_each(batches)
+  prove every position: Size { times_in(batches, position) == positions.count_of(position) }
+  proof sorted_rises(positions)
+  positions
 }
 
 fn costliest_first(take batches: List<Batch>) -> List<Batch> {
@@ -108,6 +121,67 @@ fn costliest_first(take batches: List<Batch>) -> List<Batch> {
 pub spec fn is_costliest_first(batches: [Batch]) -> Bool {
   every later in 0..batches.size {
     every earlier in 0..later { cost_of(batches[earlier]) >= cost_of(batches[later]) }
+  }
+}
+
+// Whether no other way of batching the same items, at the same padded lengths, takes fewer steps.
+pub spec fn is_filled(
+  batches: [Batch],
+  lengths: [Int],
+  padded_lengths: [Int],
+  budget: Int,
+  workers: Int,
+) -> Bool {
+  workers >= 1 and every other: List<Batch> {
+    if are_within(other, lengths, padded_lengths, budget) and have_same_items(other, batches) {
+      batches.size.ceil_div(workers) <= other.size.ceil_div(workers)
+    }
+  }
+}
+
+// Whether each batch keeps to the budget, at the shortest padded length that holds its items.
+pub spec fn are_within(
+  batches: [Batch],
+  lengths: [Int],
+  padded_lengths: [Int],
+  budget: Int,
+) -> Bool {
+  every batch in batches {
+    fits(batch, budget) and is_padded_right(batch, lengths, padded_lengths)
+  }
+}
+
+pub spec fn have_same_items(batches: [Batch], others: [Batch]) -> Bool {
+  every position: Size { times_in(batches, position) == times_in(others, position) }
+}
+
+// Whether the batches keep the rules on balance, which hold for their steps in any order.
+pub spec fn is_balanced(batches: [Batch], workers: Int) -> Bool {
+  are_steps_even(batches, workers)
+    and are_steps_apart(batches, workers)
+    and (batches.size % workers == 0 or every batch in batches { batch.positions.size == 1 })
+}
+
+// Whether batches that run together are neighbors in cost. Of any two steps, one has no batch that
+// costs less than one of the other's, and a short step is always the cheaper.
+pub spec fn are_steps_apart(batches: [Batch], workers: Int) -> Bool {
+  workers >= 1 and every one in 0..batches.size {
+    every other in 0..batches.size {
+      if one / workers != other / workers and cost_of(batches[one]) > cost_of(batches[other]) {
+        one / workers != batches.size / workers
+          and is_step_above(batches, workers, one / workers, other / workers)
+      }
+    }
+  }
+}
+
+spec fn is_step_above(batches: [Batch], workers: Int, upper: Int, lower: Int) -> Bool {
+  workers >= 1 and every one in 0..batches.size {
+    every other in 0..batches.size {
+      if one / workers == upper and other / workers == lower {
+        cost_of(batches[one]) >= cost_of(batches[other])
+      }
+    }
   }
 }
 

@@ -52,14 +52,90 @@ proof fn steps_are_full(batches: [Batch], workers: Int) {
   if batches.size > workers { steps_are_full(batches[workers..], workers) }
 }
 
-// Each of one worker's batches, after its first, costs no more than the other's of the step before.
-proof fn load_is_a_step_behind(batches: [Batch], indexes: [Size], others: [Size]) {
-  require is_costliest_first(batches), every batch in batches { cost_of(batch) >= 0 }
-  require indexes.size <= others.size + 1
-  require every step in 1..indexes.size { others[step - 1] < indexes[step] }
-  claim load_of(batches, indexes) <= load_of(batches, others) + cost_at(batches, 0)
+// Any two batchings of the same items have the same padding and the same cost.
+proof fn totals_are_equal(batches: [Batch], others: [Batch], lengths: [Int], choice: [Int]) {
+  require every batch in batches { is_padded_right(batch, lengths, choice) }
+  require every batch in others { is_padded_right(batch, lengths, choice) }
+  require dealing.have_same_items(batches, others)
+  claim padding_in(batches, lengths) == padding_in(others, lengths)
+  claim cost_in(batches) == cost_in(others)
 
-  if indexes.size > 1 {
-    load_is_a_step_behind(batches, indexes[..indexes.size - 1], others[..indexes.size - 2])
+  filling.joined_has_each(batches)
+  filling.joined_has_each(others)
+  joins(batches, lengths, choice)
+  joins(others, lengths, choice)
+  costs_join(batches, lengths, choice)
+  costs_join(others, lengths, choice)
+  prove is_permutation(
+    batches.flat_map(batch => batch.positions),
+    others.flat_map(batch => batch.positions),
+  )
+}
+
+proof fn costs_join(batches: [Batch], lengths: [Int], choice: [Int]) {
+  require every batch in batches { is_padded_right(batch, lengths, choice) }
+
+  spec joined = batches.flat_map(batch => batch.positions)
+  claim cost_in(batches) == joined.sum(position => padded(choice, lengths.get(position) else 0))
+
+  if batches.last() is some(last) {
+    costs_join(batches[..batches.size - 1], lengths, choice)
+    prove last.positions.sum(position => padded(choice, lengths.get(position) else 0))
+      == cost_of(last)
   }
+}
+
+// Items that were batched once can be batched again.
+proof fn items_are_held(
+  batches: [Batch],
+  lengths: [Int],
+  positions: [Size],
+  choice: [Int],
+  budget: Int,
+) {
+  require are_classed(batches, lengths, choice), are_within(batches, lengths, choice, budget)
+  require every position: Size { times_in(batches, position) == positions.count_of(position) }
+  claim are_held(lengths, positions, choice)
+  claim every position in positions { padded(choice, lengths[position]) <= budget }
+
+  prove every position in positions {
+    any batch in batches { batch.positions.has(position) }
+  } by {
+    prove times_in(batches, position) > 0
+  }
+
+  prove every batch in batches { batch.padded_length <= budget }
+}
+
+proof fn loads_are_close(
+  batches: [Batch],
+  finished: Size,
+  workers: Int,
+  one: Int,
+  other: Int,
+  indexes: [Size],
+  others: [Size],
+) {
+  require finished <= batches.size, 0 <= one < workers, 0 <= other < workers
+  require dealing.are_steps_apart(batches[finished..], workers)
+  require every batch in batches { cost_of(batch) >= 0 }
+  require indexes.size == (batches.size - finished - one).ceil_div(workers)
+  require others.size == (batches.size - finished - other).ceil_div(workers)
+  require every step, index in indexes { index == finished + step * workers + one }
+  require every step, index in others { index == finished + step * workers + other }
+  claim load_of(batches, indexes) <= load_of(batches, others) + top_cost(batches[finished..])
+
+  left = batches[finished..]
+  costs = indexes.map(index => cost_at(batches, index))
+  other_costs = others.map(index => cost_at(batches, index))
+  prove every step, cost in costs {
+    0 <= step * workers + one < left.size and cost == cost_of(left[step * workers + one])
+  }
+
+  prove every step, cost in other_costs {
+    0 <= step * workers + other < left.size and cost == cost_of(left[step * workers + other])
+  }
+
+  dealing.gaps_are_apart(left, workers, one, other, costs, other_costs)
+  dealing.gaps_add_up(costs, other_costs, top_cost(left))
 }

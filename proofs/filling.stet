@@ -8,7 +8,7 @@ pub spec fn batches_needed(lengths: [Int], positions: [Size], choice: [Int], bud
 }
 
 // How many of the items at these positions are padded to this length.
-spec fn class_size(lengths: [Int], positions: [Size], choice: [Int], length: Int) -> Int {
+pub spec fn class_size(lengths: [Int], positions: [Size], choice: [Int], length: Int) -> Int {
   positions.count(position => padded(choice, lengths.get(position) else 0) == length)
 }
 
@@ -71,6 +71,40 @@ proof fn class_has_room(batches: [Batch], lengths: [Int], choice: [Int], budget:
 
   if batches.last() is some(last) {
     class_has_room(batches[..batches.size - 1], lengths, choice, budget, length)
+    prove class_size(lengths, last.positions, choice, length)
+      == if last.padded_length == length { last.positions.size } else { 0 }
+  }
+}
+
+// How many items the batches hold at this padded length.
+pub spec fn items_at(batches: [Batch], length: Int) -> Int {
+  batches.sum(batch => if batch.padded_length == length { batch.positions.size } else { 0 })
+}
+
+pub proof fn class_adds_up(
+  batches: [Batch],
+  lengths: [Int],
+  positions: [Size],
+  choice: [Int],
+  length: Int,
+) {
+  require every batch in batches { is_padded_right(batch, lengths, choice) }
+  require every position: Size { times_in(batches, position) == positions.count_of(position) }
+  claim items_at(batches, length) == class_size(lengths, positions, choice, length)
+
+  joined = batches.flat_map(batch => batch.positions)
+  joined_has_each(batches)
+  joined_has_class(batches, lengths, choice, length)
+  prove is_permutation(joined, positions)
+}
+
+proof fn joined_has_class(batches: [Batch], lengths: [Int], choice: [Int], length: Int) {
+  require every batch in batches { is_padded_right(batch, lengths, choice) }
+  claim items_at(batches, length)
+    == class_size(lengths, batches.flat_map(batch => batch.positions), choice, length)
+
+  if batches.last() is some(last) {
+    joined_has_class(batches[..batches.size - 1], lengths, choice, length)
     prove class_size(lengths, last.positions, choice, length)
       == if last.padded_length == length { last.positions.size } else { 0 }
   }
