@@ -447,17 +447,14 @@ pub fn Plan.resume(self, finished_steps: Int, workers: Int) -> Plan fails Resume
     proof dealing.rest_is_filled(
       rest, @lengths, @padded_lengths, @budget, workers, finished_steps, newly_finished,
     )
-    prove identical(rest[newly_finished..], @batches[finished..])
     return Plan { ..copy self, finished }
   }
 
   positions = dealing.positions_of(@batches[finished..])
   proof items_are_held(@batches[finished..], @lengths, positions, @padded_lengths, @budget)
   rest = schedule(@lengths, positions, @padded_lengths, @budget, workers, @shuffle, finished)
-  spec rescheduled = rest
   var batches = copy @batches[..finished]
   batches.append(rest)
-  prove identical(batches[finished..], rescheduled)
   prove is_batching(batches, @lengths, @padded_lengths, @budget)
   proof totals_are_equal(batches, @batches, @lengths, @padded_lengths)
   Plan { ..copy self, batches, finished, workers }

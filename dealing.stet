@@ -105,7 +105,6 @@ pub fn positions_of(batches: [Batch]) -> List<Size> {
   joined = batches.flat_map(batch => batch.positions)
   positions = joined.sorted()
   proof filling.joined_has_each(batches)
-  prove every position: Size { times_in(batches, position) == positions.count_of(position) }
   proof sorted_rises(positions)
   positions
 }

@@ -65,15 +65,8 @@ pub fn shuffled(
   }
 
   var seats = list_seats(shapes, padded_lengths)
-  for class in 0..seats.size {
-    invariant are_seats(seats, shapes, padded_lengths)
-
-    rng.shuffle(edit seats[class])
-  }
-
-  mixed = seat_items(shapes, seats, lengths, positions, padded_lengths)
-  prove keeps_steps(order, workers) and are_shaped_like(mixed, batches, order)
-  mixed
+  for edit class_seats in seats { rng.shuffle(edit class_seats) }
+  seat_items(shapes, seats, lengths, positions, padded_lengths)
 }
 
 // Returns the indexes of that many batches, in the order that they'll run.
@@ -86,6 +79,8 @@ fn draw_order(count: Size, workers: Int, edit rng: random.Rng) -> List<Size> {
   var order = List<Size>()
   for done, step in steps {
     invariant order.size == min(done * workers, count)
+
+    // Each place in the order holds a batch of the step that was drawn for it.
     invariant every at, index in order { index < count and index / workers == steps[at / workers] }
     invariant every index: Size {
       order.count_of(index) == Int(index < count and steps[..done].has(index / workers))
@@ -151,7 +146,6 @@ fn list_seats(shapes: [Shape], padded_lengths: [Int]) -> List<List<Size>> {
     invariant are_seats(seats, shapes[..index], padded_lengths)
 
     class = padded_lengths.partition_point(length => length < shape.padded_length)
-    prove class < padded_lengths.size and padded_lengths[class] == shape.padded_length
     seats[class].grow_by(shape.count, index)
   }
 

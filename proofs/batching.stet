@@ -78,11 +78,7 @@ proof fn costs_join(batches: [Batch], lengths: [Int], choice: [Int]) {
   spec joined = batches.flat_map(batch => batch.positions)
   claim cost_in(batches) == joined.sum(position => padded(choice, lengths.get(position) else 0))
 
-  if batches.last() is some(last) {
-    costs_join(batches[..batches.size - 1], lengths, choice)
-    prove last.positions.sum(position => padded(choice, lengths.get(position) else 0))
-      == cost_of(last)
-  }
+  if batches.last() is some(last) { costs_join(batches[..batches.size - 1], lengths, choice) }
 }
 
 // Items that were batched once can be batched again.
@@ -97,14 +93,6 @@ proof fn items_are_held(
   require every position: Size { times_in(batches, position) == positions.count_of(position) }
   claim are_held(lengths, positions, choice)
   claim every position in positions { padded(choice, lengths[position]) <= budget }
-
-  prove every position in positions {
-    any batch in batches { batch.positions.has(position) }
-  } by {
-    prove times_in(batches, position) > 0
-  }
-
-  prove every batch in batches { batch.padded_length <= budget }
 }
 
 proof fn loads_are_close(
@@ -128,13 +116,6 @@ proof fn loads_are_close(
   left = batches[finished..]
   costs = indexes.map(index => cost_at(batches, index))
   other_costs = others.map(index => cost_at(batches, index))
-  prove every step, cost in costs {
-    0 <= step * workers + one < left.size and cost == cost_of(left[step * workers + one])
-  }
-
-  prove every step, cost in other_costs {
-    0 <= step * workers + other < left.size and cost == cost_of(left[step * workers + other])
-  }
 
   dealing.gaps_are_apart(left, workers, one, other, costs, other_costs)
   dealing.gaps_add_up(costs, other_costs, top_cost(left))

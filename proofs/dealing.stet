@@ -6,12 +6,6 @@ part of dealing
 pub proof fn sorted_steps_are_apart(batches: [Batch], workers: Int) {
   require workers >= 1, is_costliest_first(batches)
   claim are_steps_apart(batches, workers)
-
-  prove every one in 0..batches.size {
-    every other in 0..batches.size { one / workers >= other / workers or one < other }
-  }
-
-  prove every one in 0..batches.size { one / workers <= batches.size / workers }
 }
 
 pub proof fn rest_is_balanced(batches: [Batch], workers: Int, steps: Int, done: Size) {
@@ -21,11 +15,6 @@ pub proof fn rest_is_balanced(batches: [Batch], workers: Int, steps: Int, done: 
   if done < batches.size {
     rest = batches[done..]
     prove every at in 0..=rest.size { (done + at) / workers == steps + at / workers }
-    prove every at, batch in rest { identical(batch, batches[done + at]) }
-    prove batches.size / workers == steps + rest.size / workers
-    prove batches.size % workers == rest.size % workers
-    prove are_steps_even(rest, workers)
-    prove are_steps_apart(rest, workers)
   }
 }
 
@@ -54,9 +43,9 @@ pub proof fn rest_is_filled(
   } by {
     whole = batches[..done] + other
     prove are_within(whole, lengths, padded_lengths, budget)
+
+    // The steps that ran, and then the other batches, are one way to batch the whole.
     prove have_same_items(whole, batches)
-    prove batches.size.ceil_div(workers) <= whole.size.ceil_div(workers)
-    prove batches.size.ceil_div(workers) == steps + rest.size.ceil_div(workers)
     prove whole.size.ceil_div(workers) == steps + other.size.ceil_div(workers)
   }
 }
@@ -94,10 +83,7 @@ pub proof fn gaps_are_apart(
   } by {
     prove earlier < others.size
     prove (earlier * workers + one) / workers == earlier
-    prove (earlier * workers + other) / workers == earlier
-    prove (later * workers + one) / workers == later
     prove (later * workers + other) / workers == later
-    prove later < others.size or later == batches.size / workers
   }
 }
 

@@ -105,8 +105,6 @@ proof fn joined_has_class(batches: [Batch], lengths: [Int], choice: [Int], lengt
 
   if batches.last() is some(last) {
     joined_has_class(batches[..batches.size - 1], lengths, choice, length)
-    prove class_size(lengths, last.positions, choice, length)
-      == if last.padded_length == length { last.positions.size } else { 0 }
   }
 }
 

@@ -30,19 +30,9 @@ proof fn steps_stay_together(order: [Size], steps: [Size], count: Size, workers:
 
   claim keeps_steps(order, workers)
 
-  prove every index: Size {
-    if index < count { steps.has(index / workers) }
-  } by {
-    prove index / workers < steps.size
-    prove steps.count_of(Size(index / workers)) == 1
-  }
-
-  prove is_order(order)
   prove every one in 0..steps.size {
     every other in 0..steps.size { (steps[one] == steps[other]) == (one == other) }
   }
-
-  prove every at in 0..count { 0 <= at / workers < steps.size }
 }
 
 proof fn order_keeps_seats(batches: [Batch], shapes: [Shape], order: [Size], length: Int) {
@@ -59,7 +49,6 @@ proof fn order_keeps_seats(batches: [Batch], shapes: [Shape], order: [Size], len
   seats_follow(batches, shapes, order, length)
   all = indexes_below(order.size)
   prove is_permutation(order, all)
-  permutation_sum(order, all, index => seats_of(batches, index, length))
   indexes_add_up(batches, order.size, length)
 }
 
@@ -125,6 +114,5 @@ proof fn order_keeps_balance(batches: [Batch], others: [Batch], order: [Size], w
     filling.cost_of(batches[at]) == filling.cost_of(others[index])
   }
 
-  prove dealing.are_steps_even(batches, workers)
   prove dealing.are_steps_apart(batches, workers)
 }
