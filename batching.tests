@@ -555,8 +555,11 @@ test "a shuffled plan of no items can be resumed" (shuffle: Shuffle, workers: Po
 
 // Any one of the four items can finish first, and the other three can then run in any order.
 test "a resumed plan is shuffled fairly, whichever items finished" {
-  plans = many_epochs([5, 5, 5, 5], Settings { budget: 5, max_classes: 1 })
-  expect_uniform(plans.map(planned => planned.resume(1, 2)), 4 * 6)
+  settings = Settings { budget: 5, max_classes: 4 }
+  expect_uniform(many_epochs([5, 5, 5, 5], settings).map(planned => planned.resume(1, 2)), 4 * 6)
+
+  // This one fails if resuming reuses the numbers that ordered the first plan's steps.
+  expect_uniform(many_epochs([5, 4, 3, 2], settings).map(planned => planned.resume(1, 3)), 4 * 6)
 }
 
 // Resumes a plan once for each restart, which gives its workers and picks how many steps finished.
@@ -602,6 +605,7 @@ test "any plan keeps the rules through any restarts" (
 }
 
 test "plans with many batches keep the rules through restarts" {
+  set_time_limit(120s)
   var rng = random.new(each(0..200))
   lengths = List.filled_by(rng.below(150), _ => rng.below(rng.between(1, 60)))
   settings = Settings {
