@@ -111,32 +111,45 @@ fn main() {
 }
 ```
 
-Shuffling a million clips adds 0.1 to 0.2 s to their plan, and resuming them takes 0.1 to 0.3 s. The slowest that we've tried, with a million classes, take about 0.9 s to plan shuffled and 1.2 s to resume, against 0.3 s to plan unshuffled.
+Shuffling a million clips adds 0.1 to 0.2 s to their plan, and resuming them takes 0.1 to 0.3 s. They cost more if nearly every item has a batch of its own. With a million classes, a plan takes about 0.3 s, a shuffled one 0.8 s, and resuming that 1.1 s.
 
 ## What's proved
 The proofs take Stet's standard library on trust, and assume that memory doesn't run out.
 
-**`plan`**
+**`plan`, shuffled or not**
 - It always ends, and never panics or overflows. It fails only for the reasons above, so all valid input gets a plan.
 - No batch is empty, or has a count times padded length that's over the budget.
 - Each item is in exactly one batch, or else is listed once as oversized, which happens exactly when it's longer than the budget.
 - Each item in a batch is padded to the shortest of `padded_lengths` that holds it. There are at most `max_classes` of those, and each is the length of an item.
 - `padding` is the batches' real padding, and no other choice of at most `max_classes` lengths needs less.
 - Batches are filled: no other way of batching the items, each at the same padded length, keeps to the budget in fewer steps. Other lengths, or more padding, might take fewer.
-- The batches go from the costliest down. Their number is a multiple of the workers, unless each holds a single item.
+- Unless they're shuffled, the batches go from the costliest down. Their number is a multiple of the workers, unless each holds a single item.
+- Batches that run together are neighbors in cost: of any two steps, one has no batch that costs less than a batch of the other.
 - Batches that run in the same step, at the same padded length, differ by at most one item.
 - `padded_lengths`, `oversized` and each batch's `positions` are in rising order.
 
-**A Plan's methods**
-- `steps` gives each batch out exactly once, and so does `batch_indexes` over all the workers. They agree on which worker runs it, and in which step.
-- No worker's total cost is above another's by more than the costliest batch. That says little if there are few steps.
+**Shuffling**
+- A shuffled plan has the unshuffled plan's padded lengths, padding, total cost and oversized items.
+- It has the same steps in some order, each with the same padded lengths and counts. A short last step stays last.
+
+**`resume`, however often it's repeated**
+- It always ends, and never panics or overflows. It fails exactly when the count or the workers are out of range.
+- The finished batches are the earlier finished ones and those of the finished steps, unchanged and in their old order. On as many workers, the other batches are unchanged too.
+- Each item that fits is still in exactly one batch, finished or not, at its first padded length and within the budget. Each batch's positions still rise.
+- The padded lengths, padding, total cost and oversized items don't change.
+- The remaining batches keep the rules above on filling, order and balance.
+
+**A Plan's other methods, shuffled, resumed or not**
+- `steps` gives each remaining batch out exactly once, and so does `batch_indexes` over all the workers. They agree on which worker runs it, and in which step.
+- No worker's total cost is above another's by more than the costliest batch, counting only the remaining ones. That says little if there are few steps.
 - `restore` puts each result at its own item's position, and fails only if a count is wrong. Its proofs are for Int and Text results, and the code is the same for any type.
 - `waste` is the padding divided by the batches' cost, or 0 if they cost nothing.
 - None of them panics, except that `batch_indexes` checks on every call that the worker exists.
 
 **Only tested**
-- How many batches each class gets, within those rules. Their costs are compared with a plain version's.
-- That no other way of sharing the last step's items among the workers finishes sooner.
+- That a shuffle is fair, and that another seed or epoch gives another draw. The proofs would also hold if nothing moved. The tests count the outcomes of small plans over 3,000 epochs, for resumed plans too.
+- How many batches each class gets, within those rules. Their costs are compared with a plain version's, and a resumed plan's steps with those of a new plan for the same items.
+- That no other way of sharing an unshuffled plan's last step among the workers finishes sooner.
 - That items of one length take at most one item's time longer than a worker's fair share of them.
 - That no other order of the same batches runs in less time.
 - That `waste` is still from 0 to 1 after rounding.
