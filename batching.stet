@@ -4,12 +4,12 @@ pub module
 
 part proofs/batching
 
-import ./classes
 import ./dealing {
   are_classed, are_steps_even, are_within, is_balanced, is_costliest_first, is_filled,
 }
 import ./filling { are_held, are_in_order, cost_of, fits, is_padded_right, times_in }
-import ./padding { is_least, is_rising, padded, padded_size, padding_with }
+import ./padding { is_least_among_multiples, is_rising, padded, padded_size, padding_with }
+import ./rounding
 import ./shuffling { have_same_steps }
 
 pub type Batch = filling.Batch
@@ -24,12 +24,16 @@ pub data Settings {
   workers: Int = 1,
   // A seed and an epoch to shuffle the plan by.
   shuffle: Shuffle? = none,
+  // The padded lengths are multiples of this. If an item is within the budget and its next multiple
+  // isn't, the last padded length is instead that of the longest such item.
+  multiple: Int = 1,
 }
 
 pub type Problem =
   | budget_below_one
   | max_classes_below_one
   | workers_below_one
+  | multiple_below_one
   | negative_length(Size)
 
 Problem is Shown {
@@ -38,6 +42,7 @@ Problem is Shown {
       :budget_below_one => "the budget has to be at least 1"
       :max_classes_below_one => "max_classes has to be at least 1"
       :workers_below_one => "there has to be at least 1 worker"
+      :multiple_below_one => "the multiple has to be at least 1"
       :negative_length(position) => "the item at position {position} has a negative length"
     }
   }
@@ -90,6 +95,7 @@ pub fn plan(lengths: [Int], settings: Settings) -> Plan fails Problem {
     == (settings.budget < 1
       or settings.max_classes < 1
       or settings.workers < 1
+      or settings.multiple < 1
       or lengths.any(length => length < 0))
   claim if succeeds {
     result.item_count == lengths.size and result.workers == settings.workers
@@ -119,11 +125,25 @@ pub fn plan(lengths: [Int], settings: Settings) -> Plan fails Problem {
     }
   }
 
-  // The padded lengths are those of items, and everything is listed in rising order.
+  // Each padded length is less than one multiple above an item, so by default it's an item's own.
   claim if succeeds {
-    every length in result.padded_lengths { lengths.has(length) and length <= settings.budget }
+    every chosen in result.padded_lengths {
+      chosen <= settings.budget
+        and any length in lengths { length <= chosen < length + settings.multiple }
+    }
   }
 
+  // It's a multiple, unless the longest item that fits has no multiple within the budget.
+  claim if succeeds {
+    every chosen in result.padded_lengths {
+      chosen % settings.multiple == 0
+        or (chosen > settings.budget - settings.budget % settings.multiple
+          and lengths.has(chosen)
+          and every length in lengths { length <= chosen or length > settings.budget })
+    }
+  }
+
+  // Everything is listed in rising order.
   claim if succeeds {
     is_rising(result.padded_lengths)
       and is_rising(result.oversized)
@@ -134,10 +154,12 @@ pub fn plan(lengths: [Int], settings: Settings) -> Plan fails Problem {
   claim if succeeds { result.padded_lengths.size <= settings.max_classes }
   claim if succeeds { result.padding == padding_in(result.batches, lengths) }
   claim if succeeds {
-    is_least(
+    is_least_among_multiples(
       result.padding,
       lengths.filter(length => length <= settings.budget),
       settings.max_classes,
+      settings.multiple,
+      result.padded_lengths,
     )
   }
 
@@ -169,11 +191,12 @@ pub fn plan(lengths: [Int], settings: Settings) -> Plan fails Problem {
   if budget < 1 { fail :budget_below_one }
   if settings.max_classes < 1 { fail :max_classes_below_one }
   if settings.workers < 1 { fail :workers_below_one }
+  if settings.multiple < 1 { fail :multiple_below_one }
   if lengths.find_where(length => length < 0) is some(position) { fail :negative_length(position) }
 
   (fitting, oversized) = separate(lengths, budget)
   fitting_lengths = fitting.map(position => lengths[position])
-  padded_lengths = classes.choose(fitting_lengths, settings.max_classes)
+  padded_lengths = rounding.choose(fitting_lengths, settings.max_classes, settings.multiple, budget)
   batches =
     schedule(lengths, fitting, padded_lengths, budget, settings.workers, settings.shuffle, 0)
 

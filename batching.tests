@@ -153,6 +153,7 @@ fn expect_rules(lengths: [Int], settings: Settings) {
 fn expect_epoch_rules(planned: Plan, lengths: [Int], settings: Settings) {
   expect planned.workers == settings.workers
   expect planned.padded_lengths.size <= settings.max_classes
+  expect_multiples(planned, lengths, settings)
   expect Set.of(planned.batches.map(batch => batch.padded_length)) == Set.of(planned.padded_lengths)
 
   var times_seen = List.filled(lengths.size, 0), padding: i128 = 0
@@ -187,6 +188,14 @@ fn expect_epoch_rules(planned: Plan, lengths: [Int], settings: Settings) {
   if settings.shuffle is none {
     expect left.is_sorted_by(batch => -batch.cost())
     if planned.steps().last() is some(step) { expect_quickest(step, settings.workers) }
+  }
+}
+
+// Only the longest item that fits can have another length, and only if no multiple would do.
+fn expect_multiples(planned: Plan, lengths: [Int], settings: Settings) {
+  for length in planned.padded_lengths.filter(length => length % settings.multiple != 0) {
+    expect lengths.filter(each => each <= settings.budget).max() == length
+    expect i128(length / settings.multiple + 1) * settings.multiple > settings.budget
   }
 }
 
@@ -617,4 +626,102 @@ test "plans with many batches keep the rules through restarts" {
 
   restarts = List.filled_by(5, _ => (Size(rng.below(6)), Positive(rng.between(1, 5))))
   expect_restarts(lengths, settings, restarts)
+}
+
+test "the padded lengths are multiples, and the padding is from the items' own lengths" {
+  planned = plan(list_a, Settings { budget: 24, max_classes: 2, multiple: 4 })
+  expect planned.padded_lengths == [4, 12] and planned.oversized == [6]
+  expect planned.padding == 18 and planned.waste() == 18.0 / 64.0
+  expect planned.batches == [
+    Batch { padded_length: 12, positions: [1, 3] },
+    Batch { padded_length: 12, positions: [5, 7] },
+    Batch { padded_length: 4, positions: [0, 2, 4, 8] },
+  ]
+}
+
+test "the best multiples aren't always the best lengths rounded up" {
+  lengths: List<Int> = [1, 1, 16, 16, 16, 24]
+  settings = Settings { budget: 48, max_classes: 2 }
+  unrounded = plan(lengths, settings)
+  expect unrounded.padded_lengths == [1, 24] and unrounded.padding == 24
+  expect plan(lengths, Settings { ..settings, multiple: 1 }) == unrounded
+
+  rounded = plan(lengths, Settings { ..settings, multiple: 8 })
+  expect rounded.padded_lengths == [16, 24] and rounded.padding == 30
+}
+
+test "a multiple that no item would use isn't chosen" {
+  eights = plan([5, 6, 7, 8], Settings { budget: 32, max_classes: 4, multiple: 8 })
+  expect eights.padded_lengths == [8] and eights.padding == 6
+  expect positions_in(eights.batches) == [[0, 1, 2, 3]]
+
+  threes = plan([5, 6, 7, 8], Settings { budget: 36, max_classes: 4, multiple: 3 })
+  expect threes.padded_lengths == [6, 9] and threes.padding == 4
+}
+
+test "zero is a multiple" {
+  two = plan([0, 0, 5], Settings { budget: 16, max_classes: 2, multiple: 8 })
+  expect two.padded_lengths == [0, 8] and two.padding == 3
+
+  one = plan([0, 0, 5], Settings { budget: 16, max_classes: 1, multiple: 8 })
+  expect one.padded_lengths == [8] and one.padding == 19 and one.batches.size == 2
+}
+
+test "batches are filled at the rounded length" {
+  settings = Settings { budget: 20, max_classes: 1 }
+  expect plan(List.filled(5, 5), settings).batches.size == 2
+
+  planned = plan(List.filled(5, 5), Settings { ..settings, multiple: 8 })
+  expect planned.batches.map(batch => batch.positions.size) == [2, 2, 1] and planned.padding == 15
+}
+
+test "a plan with a multiple is shuffled, resumed and restored at its lengths" {
+  shuffle = Shuffle { seed: 7, epoch: each(0..200) }
+  planned = plan(list_a, Settings { budget: 24, max_classes: 2, workers: 2, shuffle, multiple: 4 })
+  expect step_shapes(planned).sorted() == [[(4, 2), (4, 2)], [(12, 2), (12, 2)]]
+
+  resumed = planned.resume(1, 3)
+  expect resumed.finished == 2 and resumed.steps().map(step => step.size) == [3]
+  expect resumed.padded_lengths == [4, 12] and resumed.padding == 18
+  expect resumed.restore(positions_in(resumed.batches), [6]) == [0, 1, 2, 3, 4, 5, 6, 7, 8]
+}
+
+test "a bad multiple is refused after the other settings, and before the lengths" {
+  lengths: List<Int> = [each(1, -1)]
+  settings = Settings { budget: 64, max_classes: 1, multiple: each(0, -8) }
+  expect plan(lengths, settings) fails :multiple_below_one
+  expect plan(lengths, Settings { ..settings, workers: 0 }) fails :workers_below_one
+  expect plan(lengths, Settings { ..settings, max_classes: 0 }) fails :max_classes_below_one
+  expect plan(lengths, Settings { ..settings, budget: 0 }) fails :budget_below_one
+  expect "{Problem.multiple_below_one}" == "the multiple has to be at least 1"
+}
+
+test "no items need no multiples" {
+  planned = plan([], Settings { budget: 64, max_classes: 1, multiple: 8 })
+  expect planned.padded_lengths == [] and planned.batches == []
+}
+
+test "items that fit the budget still run when their next multiple doesn't" {
+  lengths: List<Int> = [3, 17, 18, 21]
+  settings = Settings { budget: 20, max_classes: each(2, 3), multiple: 8 }
+  planned = plan(lengths, settings)
+  expect planned.padded_lengths == [8, 18] and planned.padding == 6 and planned.oversized == [3]
+  expect_restarts(lengths, settings, [(1, 2)])
+  expect plan(lengths, Settings { ..settings, max_classes: 1 }).padded_lengths == [18]
+
+  // A budget that's a multiple leaves them out instead.
+  strict = plan(lengths, Settings { ..settings, budget: 16 })
+  expect strict.padded_lengths == [8] and strict.oversized == [1, 2, 3]
+}
+
+test "the multiple may be above the budget" {
+  multiple = each(64, Int.max_value())
+  planned = plan([0, 2, 3], Settings { budget: 20, max_classes: 3, multiple })
+  expect planned.padded_lengths == [0, 3] and planned.oversized == []
+}
+
+test "an item's next multiple may be too large for an Int" {
+  top = Int.max_value()
+  planned = plan([1, top - 8, top - 1], Settings { budget: top, max_classes: 3, multiple: 8 })
+  expect planned.padded_lengths == [8, top - 7, top - 1] and planned.padding == 8
 }

@@ -36,6 +36,23 @@ pub spec fn is_least(padding: Int, lengths: [Int], limit: Int) -> Bool {
   }
 }
 
+// The same, of the choices whose lengths are each a multiple, or else one of `others`.
+pub spec fn is_least_among_multiples(
+  padding: Int,
+  lengths: [Int],
+  limit: Int,
+  multiple: Int,
+  others: [Int],
+) -> Bool {
+  multiple >= 1 and every choice: List<Int> {
+    if choice.size <= limit
+        and holds_all(choice, lengths)
+        and every chosen in choice { chosen % multiple == 0 or others.has(chosen) } {
+      padding <= padding_with(choice, lengths)
+    }
+  }
+}
+
 pub spec fn is_rising(numbers: [Int]) -> Bool {
   every later in 0..numbers.size {
     every earlier in 0..later { numbers[earlier] < numbers[later] }
