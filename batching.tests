@@ -137,7 +137,7 @@ test "results that don't match the plan are refused" {
     == "wrong number of results for batch 7: expected 2, found 1"
 }
 
-// Checks a plan against the rules in NOTES.md. classes.tests checks that the padding is the least.
+// Checks a plan against the rules in NOTES.md. Other tests check that the padding is the least.
 fn expect_rules(lengths: [Int], settings: Settings) {
   planned = plan(lengths, settings)
   expect planned.finished == 0
@@ -724,4 +724,94 @@ test "an item's next multiple may be too large for an Int" {
   top = Int.max_value()
   planned = plan([1, top - 8, top - 1], Settings { budget: top, max_classes: 3, multiple: 8 })
   expect planned.padded_lengths == [8, top - 7, top - 1] and planned.padding == 8
+}
+
+// Tries every set of the candidate lengths, and returns the least padding of those within the
+// limit.
+fn plain_least_padding(lengths: [Int], candidates: [Int], limit: Int) -> Int? {
+  var paddings = List<Int>()
+  for bits in 0..1 << candidates.size {
+    var choice = List<Int>()
+    for at, candidate in candidates {
+      if (bits >> at) & 1 == 1 { choice.push(candidate) }
+    }
+
+    padded = lengths.filter_map(length => choice.filter(each => each >= length).min())
+    if choice.size <= limit and padded.size == lengths.size {
+      paddings.push(padded.sum() - lengths.sum())
+    }
+  }
+
+  paddings.min()
+}
+
+test "no other choice of multiples has less padding" {
+  var rng = random.new(each(0..500))
+  multiple = rng.between(1, 9)
+  budget = rng.between(1, 7 * multiple)
+  lengths = List.filled_by(rng.below(20), _ => rng.below(budget + 3))
+  settings = Settings { budget, max_classes: rng.between(1, 5), multiple }
+
+  // The longest item's own length is a candidate only if no multiple within the budget holds it.
+  fitting = lengths.filter(length => length <= budget)
+  var candidates = List.filled_by(budget / multiple + 1, at => at * multiple)
+  if fitting.max() is some(longest) and candidates.all(each => each < longest) {
+    candidates.push(longest)
+  }
+
+  planned = plan(lengths, settings)
+  expect planned.padded_lengths.all(length => candidates.has(length))
+  expect Int(planned.padding) == plain_least_padding(fitting, candidates, settings.max_classes)
+}
+
+test "any plan with a multiple keeps the rules" (
+  lengths: List<Length>,
+  budget: Positive,
+  max_classes: Positive,
+  workers: Positive,
+  shuffle: Shuffle?,
+  multiple: Positive,
+) {
+  expect_rules(lengths, Settings { budget, max_classes, workers, shuffle, multiple })
+}
+
+test "plans with a multiple and many batches keep the rules through restarts" {
+  set_time_limit(120s)
+  var rng = random.new(each(0..100))
+  lengths = List.filled_by(rng.below(60), _ => rng.below(rng.between(1, 60)))
+  settings = Settings {
+    budget: rng.between(1, 100),
+    max_classes: rng.between(1, 8),
+    workers: rng.between(1, 5),
+    shuffle: if each(false, true) { Shuffle { seed: rng.below(100), epoch: 0 } } else { none },
+    multiple: rng.between(2, 16),
+  }
+
+  expect_rules(lengths, settings)
+  restarts = List.filled_by(2, _ => (Size(rng.below(6)), Positive(rng.between(1, 5))))
+  expect_restarts(lengths, settings, restarts)
+}
+
+// The number is what this test gave before there was a `multiple`. Saved checkpoints rely on it.
+test "plans with no multiple are as they were, shuffled and resumed ones too" {
+  set_time_limit(120s)
+  var rng = random.new(1), checksum = 0
+  for epoch in 0..100 {
+    lengths = List.filled_by(rng.below(40), _ => rng.below(20))
+    planned = plan(lengths, Settings {
+      budget: rng.between(1, 60),
+      max_classes: rng.between(1, 8),
+      workers: rng.between(1, 4),
+      shuffle: if epoch % 2 == 0 { Shuffle { seed: 7, epoch } } else { none },
+    })
+
+    resumed = planned.resume(planned.steps().size / 2, rng.between(1, 4))
+    for batch in planned.batches + resumed.batches {
+      for byte in "{batch.padded_length} {batch.positions}".bytes {
+        checksum = (checksum * 257 + Int(byte)) % 1_000_000_007
+      }
+    }
+  }
+
+  expect checksum == 123_304_390
 }
