@@ -26,6 +26,10 @@ fn checked<E>(name: Str, settings: Settings, make: fn() -> Plan fails E) -> Plan
   elapsed = Clock.monotonic() - start
 
   if plan.padded_lengths.size != settings.max_classes { panic("a class wasn't used") }
+  if plan.padded_lengths.any(length => length % settings.multiple != 0) {
+    panic("a length isn't a multiple")
+  }
+
   if (plan.batches.size - plan.finished) % settings.workers != 0 { panic("a worker is idle") }
   if plan.batches.any(batch => batch.cost() > settings.budget) { panic("a batch is over budget") }
 
@@ -62,12 +66,30 @@ fn main() {
     workers: 512,
   })
 
+  check("clips, multiples of 64", clips, Settings {
+    budget: 3_200_000,
+    max_classes: 30,
+    workers: 8,
+    multiple: 64,
+  })
+
   tokens = List.filled_by(item_count, _ => rng.between(1, 2048))
   check("tokens", tokens, Settings { budget: 65_536, max_classes: 16, workers: 64 })
+  check("tokens, multiples of 8", tokens, Settings {
+    budget: 65_536,
+    max_classes: 16,
+    workers: 64,
+    multiple: 8,
+  })
 
   // These are the slow cases: every length is different, and the penalties tie or are huge.
   spaced = List.filled_by(item_count, position => position)
   check("evenly spaced", spaced, Settings { budget: 1 << 30, max_classes: 400_001, workers: 8 })
   huge = List.filled_by(item_count, position => position << 43)
   check("huge", huge, Settings { budget: Int.max_value(), max_classes: 400_001, workers: 1 })
+  check("huge, multiples of 1,000", huge, Settings {
+    budget: Int.max_value(),
+    max_classes: 400_001,
+    multiple: 1000,
+  })
 }
