@@ -143,6 +143,13 @@ pub fn plan(lengths: [Int], settings: Settings) -> Plan fails Problem {
     }
   }
 
+  // Every padded length is used.
+  claim if succeeds {
+    every chosen in result.padded_lengths {
+      any batch in result.batches { batch.padded_length == chosen }
+    }
+  }
+
   // Everything is listed in rising order.
   claim if succeeds {
     is_rising(result.padded_lengths)
@@ -201,6 +208,7 @@ pub fn plan(lengths: [Int], settings: Settings) -> Plan fails Problem {
     schedule(lengths, fitting, padded_lengths, budget, settings.workers, settings.shuffle, 0)
 
   proof padding_adds_up(batches, lengths, fitting, padded_lengths)
+  proof classes_are_used(batches, lengths, fitting, padded_lengths)
   padding = padding_of(batches, lengths)
   Plan {
     item_count: lengths.size,

@@ -4,12 +4,34 @@
 // items first takes the same amount off the padding of every choice of multiples, and the best
 // choice for the rounded items is the best for the real ones.
 
+part proofs/rounding
+
 import ./classes
+import ./padding {
+  holds_all, is_least_among_multiples, is_rising, padded, padded_size, padding_with,
+}
 
 // Returns at most `limit` padded lengths, in rising order, and none over the budget.
 pub fn choose(lengths: [Int], limit: Int, multiple: Int, budget: Int) -> List<Int> {
   require limit >= 1, multiple >= 1
   proved require every length in lengths { 0 <= length <= budget }
+  claim never panics
+  claim result.size <= limit and is_rising(result) and holds_all(result, lengths)
+  claim every chosen in result {
+    0 <= chosen <= budget and any length in lengths {
+      padded(result, length) == chosen and chosen < length + multiple
+    }
+  }
+
+  claim every chosen in result {
+    chosen % multiple == 0
+      or (chosen > budget - budget % multiple
+        and lengths.has(chosen)
+        and every length in lengths { length <= chosen })
+  }
+
+  claim is_least_among_multiples(padding_with(result, lengths), lengths, limit, multiple, result)
+  claim if multiple == 1 { result == classes.choose(lengths, limit) }
 
   // Items above the last multiple within the budget still have to run, so they share one length
   // that isn't a multiple.
@@ -18,5 +40,25 @@ pub fn choose(lengths: [Int], limit: Int, multiple: Int, budget: Int) -> List<In
   rounded =
     lengths.map(length => if length <= last_multiple { length.round_up(multiple) } else { longest })
 
-  classes.choose(rounded, limit)
+  prove every at, length in lengths {
+    is_rounded(rounded[at], length, multiple, budget, longest)
+  } by {
+    rounds_up(length, multiple, budget, longest)
+  }
+
+  prove if multiple == 1 { rounded == lengths }
+  chosen = classes.choose(rounded, limit)
+  prove every length in chosen { is_allowed(length, multiple, budget, longest) }
+  proof pads_alike(chosen, lengths, rounded, multiple, budget, longest)
+  prove every choice: List<Int> {
+    if choice.size <= limit
+        and holds_all(choice, lengths)
+        and every length in choice { length % multiple == 0 or chosen.has(length) } {
+      padded_size(chosen, lengths) <= padded_size(choice, lengths)
+    }
+  } by {
+    pads_alike(choice, lengths, rounded, multiple, budget, longest)
+  }
+
+  chosen
 }

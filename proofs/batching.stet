@@ -43,6 +43,27 @@ proof fn joins(batches: [Batch], lengths: [Int], choice: [Int]) {
   if batches.last() is some(last) { joins(batches[..batches.size - 1], lengths, choice) }
 }
 
+// If an item is padded to a length, then its batch has that length.
+proof fn classes_are_used(batches: [Batch], lengths: [Int], positions: [Size], choice: [Int]) {
+  require every batch in batches { is_padded_right(batch, lengths, choice) }
+  require every position: Size { times_in(batches, position) == positions.count_of(position) }
+  require every position in positions { position < lengths.size }
+  require every chosen in choice {
+    any length in positions.map(position => lengths[position]) { padded(choice, length) == chosen }
+  }
+
+  claim every chosen in choice {
+    any batch in batches { batch.padded_length == chosen }
+  }
+
+  prove every position in positions {
+    any batch in batches { batch.padded_length == padded(choice, lengths[position]) }
+  } by {
+    prove times_in(batches, position) > 0
+    prove any batch in batches { batch.positions.has(position) }
+  }
+}
+
 proof fn steps_are_full(batches: [Batch], workers: Int) {
   require 1 <= workers <= Int.max_value(), batches.size <= 1 << 48
   claim every number, step in batches.chunks(workers).remaining() {

@@ -1,0 +1,51 @@
+// Shows that a choice of multiples pads the rounded items to the same lengths as the real ones.
+
+part of rounding
+
+// Whether it's a multiple, or the length of a longest item that has no multiple within the budget.
+spec fn is_allowed(chosen: Int, multiple: Int, budget: Int, longest: Int) -> Bool {
+  multiple >= 1
+    and (chosen % multiple == 0 or (chosen == longest and longest > budget - budget % multiple))
+}
+
+// Whether `rounded` is the shortest allowed length that holds the item.
+spec fn is_rounded(rounded: Int, length: Int, multiple: Int, budget: Int, longest: Int) -> Bool {
+  is_allowed(rounded, multiple, budget, longest)
+    and 0 <= length <= rounded <= budget
+    and rounded < length + multiple
+    and every other: Int {
+      if other >= length and is_allowed(other, multiple, budget, longest) { other >= rounded }
+    }
+}
+
+proof fn rounds_up(length: Int, multiple: Int, budget: Int, longest: Int) {
+  require 1 <= multiple <= Int.max_value(), 0 <= length <= longest <= budget <= Int.max_value()
+
+  spec last_multiple = budget - budget % multiple
+  claim if length > last_multiple { is_rounded(longest, length, multiple, budget, longest) }
+  claim if length <= last_multiple {
+    is_rounded(length.ceil_div(multiple) * multiple, length, multiple, budget, longest)
+  }
+
+  prove every other: Int {
+    if other >= length and other % multiple == 0 { other >= length.ceil_div(multiple) * multiple }
+  }
+}
+
+proof fn pads_alike(
+  choice: [Int],
+  lengths: [Int],
+  rounded: [Int],
+  multiple: Int,
+  budget: Int,
+  longest: Int,
+) {
+  require every chosen in choice { is_allowed(chosen, multiple, budget, longest) }
+  require rounded.size == lengths.size
+    and every at, length in lengths { is_rounded(rounded[at], length, multiple, budget, longest) }
+
+  require holds_all(choice, lengths) or holds_all(choice, rounded)
+  claim holds_all(choice, lengths) and holds_all(choice, rounded)
+  claim every at, length in lengths { padded(choice, length) == padded(choice, rounded[at]) }
+  claim padded_size(choice, lengths) == padded_size(choice, rounded)
+}
