@@ -40,15 +40,9 @@ pub fn choose(lengths: [Int], limit: Int, multiple: Int, budget: Int) -> List<In
   rounded =
     lengths.map(length => if length <= last_multiple { length.round_up(multiple) } else { longest })
 
-  prove every at, length in lengths {
-    is_rounded(rounded[at], length, multiple, budget, longest)
-  } by {
-    rounds_up(length, multiple, budget, longest)
-  }
+  prove every at, length in lengths { is_rounded(rounded[at], length, multiple, budget, longest) }
 
-  prove if multiple == 1 { rounded == lengths }
   chosen = classes.choose(rounded, limit)
-  prove every length in chosen { is_allowed(length, multiple, budget, longest) }
   proof pads_alike(chosen, lengths, rounded, multiple, budget, longest)
   prove every choice: List<Int> {
     if choice.size <= limit

@@ -58,9 +58,6 @@ proof fn classes_are_used(batches: [Batch], lengths: [Int], positions: [Size], c
 
   prove every position in positions {
     any batch in batches { batch.padded_length == padded(choice, lengths[position]) }
-  } by {
-    prove times_in(batches, position) > 0
-    prove any batch in batches { batch.positions.has(position) }
   }
 }
 

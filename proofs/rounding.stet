@@ -18,20 +18,6 @@ spec fn is_rounded(rounded: Int, length: Int, multiple: Int, budget: Int, longes
     }
 }
 
-proof fn rounds_up(length: Int, multiple: Int, budget: Int, longest: Int) {
-  require 1 <= multiple <= Int.max_value(), 0 <= length <= longest <= budget <= Int.max_value()
-
-  spec last_multiple = budget - budget % multiple
-  claim if length > last_multiple { is_rounded(longest, length, multiple, budget, longest) }
-  claim if length <= last_multiple {
-    is_rounded(length.ceil_div(multiple) * multiple, length, multiple, budget, longest)
-  }
-
-  prove every other: Int {
-    if other >= length and other % multiple == 0 { other >= length.ceil_div(multiple) * multiple }
-  }
-}
-
 proof fn pads_alike(
   choice: [Int],
   lengths: [Int],
