@@ -27,7 +27,7 @@ fn main() {
 demo/main.stet is a longer program, which runs the batches worker by worker.
 
 ## The plan
-`plan(lengths, settings)` fails if a length is negative or a setting is below 1. Lengths can be in any unit, as long as the budget is in the same one. `workers` is 1 if you leave it out, and nothing is shuffled unless you give a `shuffle`.
+`plan(lengths, settings)` fails if a length is negative or a setting is below 1. Lengths can be in any unit, as long as the budget is in the same one. `workers` and `multiple` are 1 if you leave them out, and nothing is shuffled unless you give a `shuffle`.
 
 | In a Plan | What it is |
 |-|-|
@@ -49,6 +49,19 @@ Every worker gets the same number of batches. The exception is when each batch i
 A plan takes the fewest steps that its padded lengths allow, and never adds one for the sake of balance. So batches of different padded lengths that run together can differ a lot in cost, which matters most if there are few steps.
 
 A million clips take about 0.3 s to plan with 30 classes, and 0.7 s with 10,000. The slowest million that we've tried, with distinct lengths that span all of Int's range, take about 4 s. Memory grows with the items, and not with the classes or the workers.
+
+## Multiples of 8 or 64
+Accelerators run fastest when a padded length is a multiple of a number such as 8 or 64. Add `multiple: 8` to the settings, and the padded lengths are the multiples of 8 that need the least padding. Zero counts as one.
+
+```stet
+lengths: List<Int> = [1, 1, 16, 16, 16, 24]
+plan = batching.plan(lengths, Settings { budget: 48, max_classes: 2, multiple: 8 })
+Console.print("{plan.padded_lengths}, padding {plan.padding}")  // [16, 24], padding 30
+```
+
+That can beat rounding up afterward. With no multiple, these items get 1 and 24, and rounding those to 8 and 24 would need 38. Padding and waste are measured from the items' own lengths. Every padded length is used, so there may be fewer than `max_classes`. Planning takes about as long as without a multiple, or less.
+
+**If every padded length has to be a multiple, make the budget one too.** Otherwise an item can be within the budget when its next multiple isn't. It still runs, so the last padded length is then that of the longest such item, and shorter items may share it. With two classes and a multiple of 8, lengths 3, 17 and 18 get 8 and 18 under a budget of 20. Under a budget of 16, the 17 and the 18 are oversized.
 
 ## Training
 **To shuffle,** add `shuffle: Shuffle { seed, epoch }` to the settings. Both can be any Int. They decide which items of a class share a batch, the order of the steps, and which worker gets which batch of a step. The padding is the unshuffled plan's, and so are each step's padded lengths and counts. A short last step stays last, on the lowest-numbered workers.
@@ -120,8 +133,9 @@ The proofs take Stet's standard library on trust, and assume that memory doesn't
 - It always ends, and never panics or overflows. It fails only for the reasons above, so all valid input gets a plan.
 - No batch is empty, or has a count times padded length that's over the budget.
 - Each item is in exactly one batch, or else is listed once as oversized, which happens exactly when it's longer than the budget.
-- Each item in a batch is padded to the shortest of `padded_lengths` that holds it. There are at most `max_classes` of those, and each is the length of an item.
-- `padding` is the batches' real padding, and no other choice of at most `max_classes` lengths needs less.
+- Each item in a batch is padded to the shortest of `padded_lengths` that holds it. There are at most `max_classes` of those, and each has a batch.
+- Each padded length is a multiple of `multiple`, unless it's the length of the longest item that fits, and that item's next multiple is over the budget. With a multiple of 1, each is the length of an item.
+- `padding` is the batches' real padding, and no other choice of at most `max_classes` multiples needs less. If the plan has a length that isn't a multiple, the other choices may use it too.
 - Batches are filled: no other way of batching the items, each at the same padded length, keeps to the budget in fewer steps. Other lengths, or more padding, might take fewer.
 - Unless they're shuffled, the batches go from the costliest down. Their number is a multiple of the workers, unless each holds a single item.
 - Batches that run together are neighbors in cost: of any two steps, one has no batch that costs less than a batch of the other.
@@ -148,6 +162,7 @@ The proofs take Stet's standard library on trust, and assume that memory doesn't
 
 **Only tested**
 - That a shuffle is fair, and that another seed or epoch gives another draw. The proofs would also hold if nothing moved. The tests count the outcomes of small plans over 3,000 epochs, for resumed plans too.
+- That plans with no multiple are the same as before there was that setting. A test has a checksum of 100 of the earlier plans, shuffled and resumed ones too.
 - How many batches each class gets, within those rules. Their costs are compared with a plain version's, and a resumed plan's steps with those of a new plan for the same items.
 - That no other way of sharing an unshuffled plan's last step among the workers finishes sooner.
 - That items of one length take at most one item's time longer than a worker's fair share of them.
