@@ -129,16 +129,20 @@ Shuffling a million clips adds 0.1 to 0.2 s to their plan, and resuming them tak
 ## What's proved
 The proofs take Stet's standard library on trust, and assume that memory doesn't run out.
 
+Two things are up to you, and a mistake in either can give a wrong answer with no failure. After a restart, rebuild the plan from the same lengths and settings, and repeat the same resumes, or items can be skipped or run twice. And give `restore` its results in the order of `batches` and their `positions`, since it only checks their counts.
+
 **`plan`, shuffled or not**
-- It always ends, and never panics or overflows. It fails only for the reasons above, so all valid input gets a plan.
+- It always ends, and never panics or overflows. It fails exactly when a length is negative or a setting is below 1.
 - No batch is empty, or has a count times padded length that's over the budget.
 - Each item is in exactly one batch, or else is listed once as oversized, which happens exactly when it's longer than the budget.
 - Each item in a batch is padded to the shortest of `padded_lengths` that holds it. There are at most `max_classes` of those, and each has a batch.
-- Each padded length is a multiple of `multiple`, unless it's the length of the longest item that fits, and that item's next multiple is over the budget. With a multiple of 1, each is the length of an item.
-- `padding` is the batches' real padding, and no other choice of at most `max_classes` multiples needs less. If the plan has a length that isn't a multiple, the other choices may use it too.
+- Each padded length is a multiple of `multiple`, with one exception. If the longest item that fits would be over the budget once rounded up, its own length is used.
+- With a multiple of 1, each padded length is the length of an item.
+- `padding` is the batches' real padding, and no other choice of at most `max_classes` multiples needs less. Where the exception applies, that item's length counts as one of the multiples.
 - Batches are filled: no other way of batching the items, each at the same padded length, keeps to the budget in fewer steps. Other lengths, or more padding, might take fewer.
-- Unless they're shuffled, the batches go from the costliest down. Their number is a multiple of the workers, unless each holds a single item.
-- Batches that run together are neighbors in cost: of any two steps, one has no batch that costs less than a batch of the other.
+- Unless they're shuffled, the batches go from the costliest down.
+- Every worker gets the same number of batches, unless every batch holds a single item.
+- Batches that run together are neighbors in cost: no batch of another step has a cost that lies between theirs. Neighbors can still differ a lot.
 - Batches that run in the same step, at the same padded length, differ by at most one item.
 - `padded_lengths`, `oversized` and each batch's `positions` are in rising order.
 
@@ -151,7 +155,7 @@ The proofs take Stet's standard library on trust, and assume that memory doesn't
 - The finished batches are the earlier finished ones and those of the finished steps, unchanged and in their old order. On as many workers, the other batches are unchanged too.
 - Each item that fits is still in exactly one batch, finished or not, at its first padded length and within the budget. Each batch's positions still rise.
 - The padded lengths, padding, total cost and oversized items don't change.
-- The remaining batches keep the rules above on filling, order and balance.
+- The remaining batches keep `plan`'s rules on the fewest steps, their order, and how they're shared among the workers.
 
 **A Plan's other methods, shuffled, resumed or not**
 - `steps` gives each remaining batch out exactly once, and so does `batch_indexes` over all the workers. They agree on which worker runs it, and in which step.
@@ -162,10 +166,10 @@ The proofs take Stet's standard library on trust, and assume that memory doesn't
 
 **Only tested**
 - That a shuffle is fair, and that another seed or epoch gives another draw. The proofs would also hold if nothing moved. The tests count the outcomes of small plans over 3,000 epochs, for resumed plans too.
-- That plans with no multiple are the same as before there was that setting. A test has a checksum of 100 of the earlier plans, shuffled and resumed ones too.
+- That plans with a multiple of 1 are the same as before that setting was added. A test has a checksum of 100 of the earlier plans, shuffled and resumed ones too.
 - How many batches each class gets, within those rules. Their costs are compared with a plain version's, and a resumed plan's steps with those of a new plan for the same items.
 - That no other way of sharing an unshuffled plan's last step among the workers finishes sooner.
-- That items of one length take at most one item's time longer than a worker's fair share of them.
+- That if all the items have the same length, the plan takes at most one item's time longer than an even split among the workers.
 - That no other order of the same batches runs in less time.
 - That `waste` is still from 0 to 1 after rounding.
 - Which problem a failure names, and its message.
