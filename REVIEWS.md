@@ -1,5 +1,34 @@
 # Reviews
 
+## 2027-01-07, second review, of 6c68285
+**Two bugs were found, and both stop shipping.** No plan was wrong. The project's own `stet prove --thorough` passes, and shows neither.
+
+### Bugs
+1. **A program that calls `plan` can't be released.** Make a project with `stet new DIR tool`, add the package as the README says, put the README's first example in src/main.stet, and run `stet release`.
+   - It should build, since SPEC.md asks for a package that other programs import, and the README calls these claims proved. With the package from before the multiple was added (4d42113), the same example is released.
+   - It builds nothing, and exits with 1: `release: FAILED: 2 claims aren't proved (deps/local.batching/proofs/rounding.stet:34, deps/local.batching/proofs/rounding.stet:35)`. It says that 75 more claims are held up by them. That program's `stet prove` fails too, with or without `--thorough`, though `stet run` works.
+   - All four callers that were tried failed alike, each in a new project. They include the README's training loop, and one that only prints the padding of `plan([1, 2], Settings { budget: 4, max_classes: 1 })`.
+2. **The package can't be published, and a user can't confirm its proofs.** In a clean clone, run `stet publish DIR batching 1.0`. Or run `stet prove deps` in a program that added the package.
+   - Both should pass, since the README says that it's proved that `restore` doesn't panic.
+   - Both fail with `batching.stet:519: not proved: it may panic`, for `slots[positions[at]]` at line 583. `publish` writes nothing, and says "Its claims aren't proved with the files that its users get." Publishing 4d42113 fails at that index too, so this is older than bug 1. No panic was seen.
+
+### What was tried
+The first review checked plans against a model, so this one looked at shipping, other targets, balance and scale. It ran from separate programs that added the package.
+- Releasing callers, and publishing the package, as above.
+- The same plans from different builds, which workers in separate processes rely on. Development and optimized builds agreed on 80,000 inputs, and JavaScript and WebAssembly agreed with native on 5,000 shuffled and resumed ones.
+- 40,000 inputs with one thing changed: the items' order, the unit, added oversized items, or a resume at step 0 on other workers and back. Only what should change did.
+- The README's "only tested" rules on the last step and on equal lengths, for new and resumed plans, the second with up to 4,000 items and 130 workers. Both held.
+- Up to 20,000 planted clusters among about 200,000 items, which were found exactly.
+- The README's training loop with its checkpoint in a file, killed 190 times over 30 epochs and restarted on 1 to 40 workers. Every epoch was restored exactly.
+- 1,000 shuffles of 2,000 items, new and resumed. An item's place showed no link to its position, or to its place in the next epoch or seed.
+- A million items in orders that are hard to sort (1.7 s at most), 30 million clips (6.3 s, and 2.7 GB with their results), and 300 resumes of a million items (11 s).
+
+### For the owner to decide
+README.md or NOTES.md names each gap. The first two use 1,000 items of length 8 and one each of 16, 24, 32, 40, 48, 56 and 64, with eight classes. A plan's time is the sum of each step's costliest batch.
+1. **One more worker can make an epoch several times slower.** With a budget of 8,000, those items take 1,208 on 7 workers and 8,000 on 8. It happens with ordinary data too: 10,000 log-normal sentence lengths, with a budget of 65,536, 16 classes and a multiple of 8, took 31,008 on 15 workers and 51,040 on 16. With 100,000 of them, each of nine numbers of workers was within 6% of an even split. This follows from your decision that no step is added for balance. Does that stand, when as many workers as classes is such a natural setting?
+2. **A plan can be much slower than another with as many steps and batches.** With a budget of 1,000 on 8 workers, those items take 1,784, because a batch of 888 runs beside seven of 64 or less. Eight batches of 124 items, and then one of 8 beside the other seven, would take 1,056. Should the sizes be searched when a step mixes classes?
+3. **Empty items can make a batch of any size.** 100,000 of length 0 among 100,000 from 1 to 512, with a budget of 4,096, 16 classes and a multiple of 8, all go to one worker in one batch. That could exhaust a caller that has any cost per item. Should a caller be able to limit a batch's count?
+
 ## 2027-01-07, of 51d5eba
 **No bug was found.**
 
