@@ -1,0 +1,30 @@
+#!/bin/sh
+# Uses the package as its users do, from new projects that add it. The package's own `stet prove`
+# can't stand in for this, since a user gets neither its tests nor proofs/found/. Each command is
+# given --fresh, since a user doesn't have this machine's cached proofs either.
+set -eu
+
+package=$(cd "$(dirname "$0")/.." && pwd)
+work=$(mktemp -d)
+trap 'rm -rf "$work"' EXIT
+
+# Prints the README's example with that number, counting from 1.
+readme_example() {
+  awk -v wanted="$1" '/^```/ { on = /stet/ && ++count == wanted; next } on' "$package/README.md"
+}
+
+# Makes a project of the program on standard input, releases it, and checks its first line.
+release() {
+  echo "== release $1"
+  stet new "$work/$1" tool empty > /dev/null
+  cd "$work/$1"
+  cat > src/main.stet
+  stet add "$package" local/batching > /dev/null
+  stet release --fresh -o out/program
+  out/program > printed
+  [ "$(head -n 1 printed)" = "$2" ] || { echo "$1 should first print: $2"; cat printed; exit 1; }
+}
+
+readme_example 1 | release first "[3, 10], padding 4"
+readme_example 3 | release training "epoch 0: [[1, 7], [3, 5]]"
+echo "shipping: passed"
