@@ -27,4 +27,15 @@ release() {
 
 readme_example 1 | release first "[3, 10], padding 4"
 readme_example 3 | release training "epoch 0: [[1, 7], [3, 5]]"
+
+# A release proves the claims that its own calls depend on, for its own types. So one caller does as
+# little as it can, and another makes every call, with results of many types.
+release least "1" <<'END'
+import local/batching { Settings }
+
+fn main() { Console.print("{batching.plan([1, 2], Settings { budget: 4, max_classes: 1 }).padding}") }
+END
+
+sed 's|^import batching|import local/batching|' "$package/slow/every_call.stet" | release most "true"
+
 echo "shipping: passed"
