@@ -26,7 +26,11 @@ proof fn pads_alike(
   budget: Int,
   longest: Int,
 ) {
-  require every chosen in choice { is_allowed(chosen, multiple, budget, longest) }
+  // A lemma's Ints can be any size, and `is_rounded` only speaks of those that code can hold.
+  require every chosen in choice {
+    chosen <= Int.max_value() and is_allowed(chosen, multiple, budget, longest)
+  }
+
   require rounded.size == lengths.size
     and every at, length in lengths { is_rounded(rounded[at], length, multiple, budget, longest) }
 
@@ -34,4 +38,9 @@ proof fn pads_alike(
   claim holds_all(choice, lengths) and holds_all(choice, rounded)
   claim every at, length in lengths { padded(choice, length) == padded(choice, rounded[at]) }
   claim padded_size(choice, lengths) == padded_size(choice, rounded)
+
+  // No chosen length lies between an item's own and its rounded one.
+  prove every at, length in lengths {
+    every chosen in choice { (chosen >= length) == (chosen >= rounded[at]) }
+  }
 }
