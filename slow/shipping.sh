@@ -1,7 +1,7 @@
 #!/bin/sh
 # Uses the package as its users do, from new projects that add it. The package's own `stet prove`
-# can't stand in for this, since a user gets neither its tests nor proofs/found/. Each command is
-# given --fresh, since a user doesn't have this machine's cached proofs either.
+# can't stand in for this, since a user gets neither its tests nor proofs/found/. Nor does a user
+# have this machine's cached proofs, so no command here reads them.
 set -eu
 
 package=$(cd "$(dirname "$0")/.." && pwd)
@@ -37,5 +37,18 @@ fn main() { Console.print("{batching.plan([1, 2], Settings { budget: 4, max_clas
 END
 
 sed 's|^import batching|import local/batching|' "$package/slow/every_call.stet" | release most "true"
+
+for project in first training; do
+  echo "== prove the dependencies of $project"
+  cd "$work/$project"
+  stet prove deps --fresh
+done
+
+echo "== publish"
+mkdir "$work/clean"
+cd "$package"
+git ls-files --cached --others --exclude-standard | tar -cf - -T - | tar -xf - -C "$work/clean"
+cd "$work/clean"
+STET_CACHE="$work/cache" stet publish "$work/published" batching 1.0
 
 echo "shipping: passed"
