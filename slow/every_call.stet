@@ -8,7 +8,15 @@ unique type Receipt { number: Int }
 
 fn restored_count<T: Owned>(plan: Plan, make: fn(Size) -> T) -> Size {
   results = plan.batches.map(batch => batch.positions.map(position => make(position)))
-  plan.restore(results, plan.oversized.map(position => make(position))).size
+  count_in(plan, results, plan.oversized.map(position => make(position)))
+}
+
+// A claim of the caller's own makes its release prove the package's claims that it rests on.
+fn count_in<T: Owned>(plan: Plan, take results: List<List<T>>, take oversized: List<T>) -> Size {
+  claim never panics
+  claim if succeeds { result == plan.item_count }
+
+  plan.restore(results, oversized).size
 }
 
 fn main() {
