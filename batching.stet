@@ -552,6 +552,7 @@ pub fn Plan.restore<T: Owned>(
       times_in(@batches[..index], position) == 0 or slots[position] is not none
     }
 
+    prove every position in @batches[index].positions { times_in(@batches, position) > 0 }
     place(edit slots, @batches[index].positions, values)
   }
 
@@ -573,7 +574,8 @@ pub fn Plan.restore<T: Owned>(
 
 fn place<T: Owned>(edit slots: [T?], positions: [Size], take values: List<T>) {
   proved require values.size == positions.size
-    and every position in positions { positions.count_of(position) == 1 }
+    and every position in positions { position < slots.size and positions.count_of(position) == 1 }
+  claim never panics
   claim are_placed(slots, positions, old values)
   claim every position in positions { slots[position] is not none }
   claim every other in 0..slots.size {

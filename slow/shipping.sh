@@ -6,7 +6,8 @@ set -eu
 
 package=$(cd "$(dirname "$0")/.." && pwd)
 work=$(mktemp -d)
-trap 'rm -rf "$work"' EXIT
+cache=$(mktemp -d)
+trap 'rm -rf "$work" "$cache"' EXIT
 
 # Prints the README's example with that number, counting from 1.
 readme_example() {
@@ -49,6 +50,6 @@ mkdir "$work/clean"
 cd "$package"
 git ls-files --cached --others --exclude-standard | tar -cf - -T - | tar -xf - -C "$work/clean"
 cd "$work/clean"
-STET_CACHE="$work/cache" stet publish "$work/published" batching 1.0
+STET_CACHE="$cache" stet publish "$work/published" batching 1.0
 
 echo "shipping: passed"
