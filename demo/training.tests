@@ -16,3 +16,12 @@ test "the job carries on after a restart, and each epoch's results are in order"
 
     """
 }
+
+test "a restart that rebuilds another plan is refused before any step runs" {
+  var saved = Checkpoint {}
+  with Console = FakeStdout.new() {
+    train(edit saved, workers: 2, step_limit: 1)
+    saved.runs[0].workers = each(1, 4)
+    expect train(edit saved, workers: 4, step_limit: 0) fails _
+  }
+}
