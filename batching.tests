@@ -815,3 +815,64 @@ test "plans with no multiple are as they were, shuffled and resumed ones too" {
 
   expect checksum == 123_304_390
 }
+
+// Its batches are at positions [0, 1], [2, 3], [4, 5] and [6, 7], in two steps.
+const settings_a = Settings { budget: 10, max_classes: 1, workers: 2 }
+
+fn plan_a(settings: Settings = settings_a) -> Plan { plan(List.filled(8, 5), settings) }
+
+// The numbers were worked out with Python's hashlib. Saved checkpoints rely on them.
+test "a plan has the same fingerprint in any process" {
+  expect plan_a().fingerprint() == 7_103_092_932_159_480
+
+  shuffled =
+    plan([3, 11], Settings { budget: 10, max_classes: 1, shuffle: Shuffle { seed: -1, epoch: 2 } })
+  expect shuffled.resume(1, 1).fingerprint() == 2_341_923_013_372_608
+}
+
+test "a resumed plan has another fingerprint, even with the same batches" {
+  resumed = plan_a().resume(1, 2)
+  expect resumed.batches == plan_a().batches and resumed.fingerprint() != plan_a().fingerprint()
+}
+
+test "each epoch has its own fingerprint" {
+  set_time_limit(120s)
+  fingerprints = List.filled_by(
+    200,
+    epoch => plan(List.filled(1000, 5), Settings {
+      ..settings_a,
+      shuffle: Shuffle { seed: 7, epoch },
+    }).fingerprint(),
+  )
+
+  expect Set.of(fingerprints).size == 200
+}
+
+// Draws from so few plans that many are equal, or differ in just one way.
+fn draw_small_plan(edit rng: random.Rng) -> Plan {
+  planned = plan(List.filled_by(rng.below(4), _ => rng.below(5)), Settings {
+    budget: rng.between(2, 4),
+    max_classes: rng.between(1, 2),
+    workers: rng.between(1, 2),
+    shuffle: if rng.below(2) == 0 {
+      Shuffle { seed: rng.below(2), epoch: rng.below(2) }
+    } else {
+      none
+    },
+    multiple: rng.between(1, 2),
+  })
+
+  planned.resume(rng.between(0, planned.steps().size), rng.between(1, 2))
+}
+
+test "plans have the same fingerprint exactly when they're equal" {
+  set_time_limit(120s)
+  var rng = random.new(1), by_plan = Map<Plan, Int>()
+  for _ in 0..5000 {
+    planned = draw_small_plan(edit rng)
+    fingerprint = planned.fingerprint()
+    expect by_plan.get_or_insert(planned, fingerprint) == fingerprint
+  }
+
+  expect by_plan.size > 1000 and Set.of(by_plan.values()).size == by_plan.size
+}
