@@ -446,12 +446,13 @@ fn add_numbers(edit hash: Sha256, numbers: [Int]) {
   for number in numbers { hash.add(u64.wrap(number).le_bytes()) }
 }
 
-// Says why a plan couldn't be resumed. The first case holds how many steps the plan has.
-pub type ResumeProblem = finished_steps_out_of_range(Size) | workers_below_one
+// Says why a plan couldn't be resumed. The number is how many steps the plan has.
+pub type ResumeProblem = wrong_fingerprint | finished_steps_out_of_range(Size) | workers_below_one
 
 ResumeProblem is Shown {
   fn text(self) -> Text {
     match self {
+      :wrong_fingerprint => "the saved fingerprint isn't this plan's, so it's from another plan"
       :finished_steps_out_of_range(most) =>
         "the number of finished steps has to be from 0 to {most}"
       :workers_below_one => "{Problem.workers_below_one}"
@@ -461,12 +462,17 @@ ResumeProblem is Shown {
 
 // Returns a plan for the rest of the epoch, once that many of this plan's own steps have finished.
 // It lists all the finished batches first, so `restore` takes their saved results as they are.
-pub fn Plan.resume(self, finished_steps: Int, workers: Int) -> Plan fails ResumeProblem {
+// After a restart, give the `fingerprint` that was saved from the plan whose steps were counted.
+pub fn Plan.resume(self, finished_steps: Int, workers: Int, fingerprint: Int? = none) -> Plan
+    fails ResumeProblem {
   spec steps_before = (@batches.size - @finished).ceil_div(@workers)
+  spec is_other_plan = fingerprint is some(saved) and saved != @fingerprint()
 
   claim never panics
   claim terminates
-  claim fails == (finished_steps < 0 or finished_steps > steps_before or workers < 1)
+  claim fails
+    == (is_other_plan or finished_steps < 0 or finished_steps > steps_before or workers < 1)
+  claim (fails :wrong_fingerprint) == is_other_plan
 
   // It's a plan for the same items at the same padded lengths, so Plan's claims say that each of
   // them is still in exactly one batch, at its first padded length and within the budget.

@@ -876,3 +876,51 @@ test "plans have the same fingerprint exactly when they're equal" {
 
   expect by_plan.size > 1000 and Set.of(by_plan.values()).size == by_plan.size
 }
+
+test "a plan's own fingerprint changes nothing in how it's resumed" {
+  resumed = plan_a().resume(1, 4, plan_a().fingerprint())
+  expect resumed == plan_a().resume(1, 4) and resumed.finished == 2
+  expect resumed.steps().map(step => positions_in(step)) == [[[4], [5], [6], [7]]]
+}
+
+test "another plan's fingerprint is refused, before the count and the workers" {
+  saved = plan_a().fingerprint()
+  rebuilt = each(
+    plan_a(Settings { ..settings_a, workers: 4 }),
+    plan_a(Settings { ..settings_a, workers: 1 }),
+    plan_a(Settings { ..settings_a, multiple: 8 }),
+    plan_a().resume(1, 2),
+  )
+
+  expect rebuilt.resume(1, 4, saved) fails :wrong_fingerprint
+  expect rebuilt.resume(99, 0, saved) fails :wrong_fingerprint
+  expect plan_a().resume(99, 2, saved) fails :finished_steps_out_of_range(2)
+  expect plan_a().resume(1, 0, saved) fails :workers_below_one
+  expect "{ResumeProblem.wrong_fingerprint}"
+    == "the saved fingerprint isn't this plan's, so it's from another plan"
+}
+
+test "whatever plan a restart rebuilds, it's refused or else no item is skipped or repeated" {
+  set_time_limit(120s)
+  var rng = random.new(1), times_resumed = 0
+  first_plans = List.filled_by(200, _ => draw_small_plan(edit rng))
+  rebuilt_plans = List.filled_by(200, _ => draw_small_plan(edit rng))
+  for first in first_plans {
+    count = rng.between(0, first.steps().size)
+    ran = first.batches[..first.finished] + first.steps()[..count].flat_map(step => step.list())
+    saved = first.fingerprint()
+    for rebuilt in rebuilt_plans {
+      resumed = rebuilt.resume(count, 3, saved) catch e {
+        expect e == :wrong_fingerprint and rebuilt != first
+        continue
+      }
+
+      all_run = ran + resumed.batches[resumed.finished..]
+      expect (all_run.flat_map(batch => batch.positions) + first.oversized).sorted()
+        == List.filled_by(first.item_count, position => Size(position))
+      times_resumed += 1
+    }
+  }
+
+  expect times_resumed > 20
+}
