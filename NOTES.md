@@ -16,6 +16,7 @@
 10. However often an epoch is resumed, and on whatever workers, each item that fits runs exactly once, at its first padded length and within the budget, and the results go back in exactly the original order.
 11. Every padded length is used by some item, and is a multiple of the caller's `multiple`. The one exception is in the open question above.
 12. A multiple of 1, which is the default, changes nothing in a plan, shuffled, resumed or not.
+13. Equal plans have the same fingerprint in any process or build, and other plans have another, except by rare chance. Resuming with a fingerprint that isn't the plan's fails.
 
 In a resumed plan, rules 5 and 7 are about the remaining batches, and the others are about the whole epoch.
 
@@ -36,4 +37,3 @@ The owner has decided the first four.
 - Resuming on as many workers leaves the remaining steps as they were. On another number, the unfinished items are batched and dealt afresh at their padded lengths, and shuffled by a new draw if the plan was.
 - A resumed plan lists the finished batches first, unchanged. Its steps and its workers' lists leave them out, and the count for the next resume is of its own steps.
 - Planning checks the budget, the classes, the workers, the multiple and then the lengths, and fails for the first that's bad.
-- Resuming fails if the count is negative or above the plan's steps, or else if the workers are below 1.

@@ -39,7 +39,8 @@ demo/main.stet is a longer program, which runs the batches worker by worker.
 | `steps()` | For each step, the batches that run at the same time, one for each worker. |
 | `batch_indexes(worker)` | The indexes in `batches` of that worker's batches. Workers are numbered from 0. |
 | `restore(results, oversized_results)` | Takes a list of results for each batch, and a result for each oversized item, and returns them all in the original order. It fails if any count is wrong. |
-| `resume(finished_steps, workers)` | A plan for the rest of the epoch, as described below. |
+| `resume(finished_steps, workers, fingerprint)` | A plan for the rest of the epoch, as described below. The fingerprint is optional. |
+| `fingerprint()` | A whole number to save, which tells this plan from others. |
 | `lengths`, `budget`, `workers`, `shuffle` | What it was given. |
 
 The same input always gives the same plan, so workers in separate processes can each work it out.
@@ -66,12 +67,17 @@ That can beat rounding up afterward. With no multiple, these items get 1 and 24,
 ## Training
 **To shuffle,** add `shuffle: Shuffle { seed, epoch }` to the settings. Both can be any Int. They decide which items of a class share a batch, the order of the steps, and which worker gets which batch of a step. The padding is the unshuffled plan's, and so are each step's padded lengths and counts. A short last step stays last, on the lowest-numbered workers.
 
-**To resume,** call `plan.resume(finished_steps, workers)`, which leaves the old plan as it was. It fails if the count is negative or above the plan's steps, or else if `workers` is below 1.
+**To resume,** call `plan.resume(finished_steps, workers, fingerprint)`, which leaves the old plan as it was. It fails if you give a fingerprint that isn't this plan's, or else if the count is negative or above the plan's steps, or else if `workers` is below 1.
 - On as many workers, the remaining steps are exactly as they were. On another number, the unfinished items are batched and dealt again, and shuffled if the plan was. Each keeps its padded length.
 - `batches` starts with the finished ones, in their old order, and `restore` takes results for those too. The padded lengths, padding, waste and oversized items are still the whole epoch's.
 - A resumed plan can be resumed, and the count is then of its own steps.
 
-A restarted process has to work out the old plan first, **with the workers that the epoch began on,** and then repeat each resume. So save those numbers, as this job does (demo/training.stet):
+A restarted process has to work out the old plan first, **with the workers that the epoch began on,** and then repeat each resume. If it works out another plan, items are skipped or run twice. So save `plan.fingerprint()` beside the count of steps, and give both to `resume`, which then refuses the wrong plan.
+- Equal plans have the same fingerprint in any process or build. It's from 0 to 2^53 - 1, so it survives being saved as a float, as in JSON.
+- Plans that differ in their lengths, batches, finished count, workers, budget or shuffle have different ones, except by a chance of 1 in 2^53 for each pair, or about 1 in 9 quadrillion. It's the first 53 bits of a SHA-256 hash.
+- It only knows the items' lengths, so it can't tell if you swap two items of the same length.
+
+This job saves and checks it (demo/training.stet):
 
 ```stet
 import local/batching { Batch, Settings, Shuffle }
@@ -80,7 +86,7 @@ const lengths: List<Int> = [3, 10, 2, 10, 3, 9, 25, 8, 1]
 
 // What the job saves after each step. It has a run for each start or restart within the epoch.
 data Checkpoint { epoch: Int = 0, runs: List<Run> = [], results: List<List<Int>> = [] }
-data Run { workers: Int, steps: Int = 0 }
+data Run { workers: Int, fingerprint: Int, steps: Int = 0 }
 
 // Stands in for a model, which gives a result for each item.
 fn learn_from(batch: Batch) -> List<Int> { batch.positions.map(position => lengths[position]) }
@@ -89,20 +95,21 @@ fn learn_from(batch: Batch) -> List<Int> { batch.positions.map(position => lengt
 fn train(edit saved: Checkpoint, workers: Int, step_limit: Int) {
   var steps_taken = 0
   while saved.epoch < 2 {
-    saved.runs.push(Run { workers })
-
     // Plan the epoch as it began, and then resume it once for each restart.
     var plan = batching.plan(lengths, Settings {
       budget: 20,
       max_classes: 2,
-      workers: saved.runs[0].workers,
+      workers: saved.runs.first()?.workers else workers,
       shuffle: Shuffle { seed: 7, epoch: saved.epoch },
     })
 
-    for at in 1..saved.runs.size {
-      plan = plan.resume(saved.runs[at - 1].steps, saved.runs[at].workers)
+    // This fails if the plan isn't the one whose steps were counted.
+    for at, run in saved.runs {
+      next_workers = saved.runs.get(at + 1)?.workers else workers
+      plan = plan.resume(run.steps, next_workers, run.fingerprint)
     }
 
+    saved.runs.push(Run { workers, fingerprint: plan.fingerprint() })
     for step in plan.steps() {
       if steps_taken == step_limit { return }
       Console.print("epoch {saved.epoch}: {step.map(batch => batch.positions)}")

@@ -498,6 +498,8 @@ pub fn Plan.resume(self, finished_steps: Int, workers: Int, fingerprint: Int? = 
 
   claim if succeeds and workers == @workers { result.batches == @batches }
 
+  if fingerprint is some(saved) and saved != @fingerprint() { fail :wrong_fingerprint }
+
   left = @batches.size - @finished
   step_count = left.ceil_div(@workers)
   if not 0 <= finished_steps <= step_count { fail :finished_steps_out_of_range(step_count) }

@@ -5,7 +5,7 @@ const lengths: List<Int> = [3, 10, 2, 10, 3, 9, 25, 8, 1]
 
 // What the job saves after each step. It has a run for each start or restart within the epoch.
 data Checkpoint { epoch: Int = 0, runs: List<Run> = [], results: List<List<Int>> = [] }
-data Run { workers: Int, steps: Int = 0 }
+data Run { workers: Int, fingerprint: Int, steps: Int = 0 }
 
 // Stands in for a model, which gives a result for each item.
 fn learn_from(batch: Batch) -> List<Int> { batch.positions.map(position => lengths[position]) }
@@ -14,20 +14,21 @@ fn learn_from(batch: Batch) -> List<Int> { batch.positions.map(position => lengt
 fn train(edit saved: Checkpoint, workers: Int, step_limit: Int) {
   var steps_taken = 0
   while saved.epoch < 2 {
-    saved.runs.push(Run { workers })
-
     // Plan the epoch as it began, and then resume it once for each restart.
     var plan = batching.plan(lengths, Settings {
       budget: 20,
       max_classes: 2,
-      workers: saved.runs[0].workers,
+      workers: saved.runs.first()?.workers else workers,
       shuffle: Shuffle { seed: 7, epoch: saved.epoch },
     })
 
-    for at in 1..saved.runs.size {
-      plan = plan.resume(saved.runs[at - 1].steps, saved.runs[at].workers)
+    // This fails if the plan isn't the one whose steps were counted.
+    for at, run in saved.runs {
+      next_workers = saved.runs.get(at + 1)?.workers else workers
+      plan = plan.resume(run.steps, next_workers, run.fingerprint)
     }
 
+    saved.runs.push(Run { workers, fingerprint: plan.fingerprint() })
     for step in plan.steps() {
       if steps_taken == step_limit { return }
       Console.print("epoch {saved.epoch}: {step.map(batch => batch.positions)}")

@@ -21,7 +21,11 @@ test "a restart that rebuilds another plan is refused before any step runs" {
   var saved = Checkpoint {}
   with Console = FakeStdout.new() {
     train(edit saved, workers: 2, step_limit: 1)
-    saved.runs[0].workers = each(1, 4)
-    expect train(edit saved, workers: 4, step_limit: 0) fails _
+    train(edit saved, workers: 1, step_limit: 0)
+    (at, wrong_workers) = each((0, 1), (0, 4), (1, 2))
+    saved.runs[at].workers = wrong_workers
+    before = saved
+    expect train(edit saved, workers: 4, step_limit: 100) fails :wrong_fingerprint
+    expect saved == before
   }
 }

@@ -28,7 +28,7 @@ fn main() {
     multiple: 2,
   })
 
-  resumed = plan.resume(1, 3)
+  resumed = plan.resume(1, 3, plan.fingerprint())
   counts = [
     restored_count(resumed, position => position),
     restored_count(resumed, position => "item {position}"),
