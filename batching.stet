@@ -608,6 +608,34 @@ pub fn Plan.restore<T: Owned>(
   restored
 }
 
+// One batch's results, with that batch's index in `batches`.
+pub data BatchResults<T: Owned> { index: Int, results: List<T> }
+
+// Says which index was wrong among those that were given to `restore_indexed`.
+pub type BadIndex = unknown(Int) | repeated(Size) | missing(Size)
+
+BadIndex is Shown {
+  fn text(self) -> Text {
+    match self {
+      :unknown(index) => "batch {index} is unknown to this plan"
+      :repeated(index) => "the results for batch {index} are repeated"
+      :missing(index) => "the results for batch {index} are missing"
+    }
+  }
+}
+
+// Like `restore`, but each batch's results come with its index, and so can be in any order. Every
+// batch has to have them, including the finished ones.
+pub fn Plan.restore_indexed<T: Owned>(
+  self,
+  take indexed: List<BatchResults<T>>,
+  take oversized_results: List<T> = [],
+) -> List<T> fails BadIndex | Mismatch {
+  var results = List<List<T>>()
+  for entry in take indexed { results.push(take entry.results) }
+  @restore(results, oversized_results)
+}
+
 fn place<T: Owned>(edit slots: [T?], positions: [Size], take values: List<T>) {
   proved require values.size == positions.size
     and every position in positions { position < slots.size and positions.count_of(position) == 1 }

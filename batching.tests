@@ -924,3 +924,18 @@ test "whatever plan a restart rebuilds, it's refused or else no item is skipped 
 
   expect times_resumed > 20
 }
+
+// Each of these batches gives its own positions as its results. An unknown one gives none.
+fn results_of(planned: Plan, indexes: [Int]) -> List<BatchResults<Size>> {
+  indexes.map(index => BatchResults {
+    index,
+    results: planned.batches.get(index)?.positions else [],
+  })
+}
+
+test "results that were gathered worker by worker go back to their own items" {
+  planned = plan_a()
+  indexes = planned.batch_indexes(0) + planned.batch_indexes(1)
+  expect indexes == [0, 2, 1, 3]
+  expect planned.restore_indexed(results_of(planned, indexes)) == [0, 1, 2, 3, 4, 5, 6, 7]
+}
