@@ -631,6 +631,23 @@ pub fn Plan.restore_indexed<T: Owned>(
   take indexed: List<BatchResults<T>>,
   take oversized_results: List<T> = [],
 ) -> List<T> fails BadIndex | Mismatch {
+  claim never panics
+  claim succeeds
+    == (has_each_index(old indexed, @batches.size)
+      and (every entry in old indexed {
+        entry.results.size == @batches[entry.index].positions.size
+      })
+      and old oversized_results.size == @oversized.size)
+
+  // Each result ends up at its own item's position, wherever its batch came in the list.
+  claim if succeeds {
+    result.size == @item_count
+      and (every entry in old indexed {
+        are_at(result, @batches[entry.index].positions, entry.results)
+      })
+      and are_at(result, @oversized, old oversized_results)
+  }
+
   var results = List<List<T>>()
   for entry in take indexed { results.push(take entry.results) }
   @restore(results, oversized_results)
@@ -691,6 +708,12 @@ pub spec fn top_cost(batches: [Batch]) -> Int {
 
   last = batches.last() else return 0
   max(top_cost(batches[..batches.size - 1]), cost_of(last))
+}
+
+// Whether each index below `count` is given exactly once, and no other is.
+pub spec fn has_each_index<T: Owned>(indexed: [BatchResults<T>], count: Size) -> Bool {
+  (every entry in indexed { 0 <= entry.index < count })
+    and every index in 0..count { indexed.count(entry => entry.index == index) == 1 }
 }
 
 // Whether `items` has each of the values at its position.

@@ -939,3 +939,65 @@ test "results that were gathered worker by worker go back to their own items" {
   expect indexes == [0, 2, 1, 3]
   expect planned.restore_indexed(results_of(planned, indexes)) == [0, 1, 2, 3, 4, 5, 6, 7]
 }
+
+test "indexed results can come in any order" {
+  var indexes = List<Int>()
+  for index in 0..4 { indexes.insert(each(0..=index), index) }
+  expect plan_a().restore_indexed(results_of(plan_a(), indexes)) == [0, 1, 2, 3, 4, 5, 6, 7]
+}
+
+test "a resumed plan takes indexed results for its finished batches too" {
+  resumed = plan_a().resume(1, 4)
+  expect resumed.restore_indexed(results_of(resumed, [5, 4, 3, 2, 1, 0]))
+    == [0, 1, 2, 3, 4, 5, 6, 7]
+  expect resumed.restore_indexed(results_of(resumed, [2, 3, 4, 5])) fails BadIndex.missing(0)
+}
+
+test "an index that's unknown, repeated or missing is named" {
+  planned = plan_a()
+  expect planned.restore_indexed(results_of(planned, [0, 1, 2])) fails BadIndex.missing(3)
+  expect planned.restore_indexed(results_of(planned, [0, 1, 2, 3, 1])) fails BadIndex.repeated(1)
+  index = each(4, -1, Int.min_value(), Int.max_value())
+  expect planned.restore_indexed(results_of(planned, [0, 1, 2, 3, index])) fails BadIndex.unknown(
+    index
+  )
+
+  // The first wrong one in the list comes before any that's missing.
+  expect planned.restore_indexed(results_of(planned, [1, 1, 4])) fails BadIndex.repeated(1)
+  expect planned.restore_indexed(results_of(planned, [1, 4, 1])) fails BadIndex.unknown(4)
+  expect "{BadIndex.unknown(4)}" == "batch 4 is unknown to this plan"
+  expect "{BadIndex.repeated(1)}" == "the results for batch 1 are repeated"
+  expect "{BadIndex.missing(3)}" == "the results for batch 3 are missing"
+}
+
+test "a wrong number of results names the batch, and not its place in the list" {
+  var indexed = results_of(plan_a(), [2, 0, 1, 3])
+  indexed[0].results.truncate(1)
+  expect plan_a().restore_indexed(indexed) fails Mismatch.batch_size(2, Counts {
+    expected: 2,
+    found: 1,
+  })
+
+  planned = plan_of_four()
+  expect planned.restore_indexed(results_of(planned, [1, 0]), [1]) == [0, 1, 2, 3]
+  expect planned.restore_indexed(results_of(planned, [1, 0])) fails Mismatch.oversized_count(
+    Counts { expected: 1, found: 0 }
+  )
+}
+
+test "any plan's indexed results are restored exactly, in whatever order they arrive" {
+  var rng = random.new(each(0..200))
+  lengths = List.filled_by(rng.below(40), _ => rng.below(12))
+  first = plan(lengths, Settings {
+    budget: rng.between(1, 30),
+    max_classes: rng.between(1, 4),
+    workers: rng.between(1, 4),
+    shuffle: if each(false, true) { Shuffle { seed: rng.below(100), epoch: 0 } } else { none },
+  })
+
+  planned = first.resume(rng.between(0, first.steps().size), rng.between(1, 4))
+  var indexes = List.filled_by(planned.batches.size, index => Int(index))
+  rng.shuffle(edit indexes)
+  expect planned.restore_indexed(results_of(planned, indexes), planned.oversized)
+    == List.filled_by(lengths.size, position => Size(position))
+}

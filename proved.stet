@@ -1,6 +1,6 @@
 // A generic function is proved for the types that it's called with, and users don't get the tests
 // or the demos. So these calls are what lets them confirm the proofs for Int and Text results.
-import ./batching { Plan }
+import ./batching { BatchResults, Plan }
 
 pub fn restore_ints(
   plan: Plan,
@@ -16,4 +16,20 @@ pub fn restore_texts(
   take oversized: List<Text>,
 ) -> List<Text> {
   plan.restore(results, oversized)
+}
+
+pub fn restore_indexed_ints(
+  plan: Plan,
+  take indexed: List<BatchResults<Int>>,
+  take oversized: List<Int>,
+) -> List<Int> {
+  plan.restore_indexed(indexed, oversized)
+}
+
+pub fn restore_indexed_texts(
+  plan: Plan,
+  take indexed: List<BatchResults<Text>>,
+  take oversized: List<Text>,
+) -> List<Text> {
+  plan.restore_indexed(indexed, oversized)
 }
