@@ -9,7 +9,7 @@
 3. Every item is in exactly one batch, unless it's longer than the budget. Then it's reported as oversized.
 4. No other choice of that many multiples has less padding, and the reported waste is the batches' real padding, measured from the items' own lengths.
 5. Batches that run at the same time are neighbors in cost, and differ by at most one item if they have the same padded length. No worker gets more than one batch's worth of work more than another.
-6. The recorded positions put the results back in exactly the original order.
+6. The recorded positions put the results back in exactly the original order. Results that come with their batches' indexes are restored exactly, whatever order they arrive in.
 7. No other way of batching the items at the same padded lengths takes fewer steps.
 8. All valid input gets a plan.
 9. Shuffling costs nothing: a shuffled plan has the unshuffled plan's padding, and its steps cost the same, in another order.
@@ -37,3 +37,4 @@ The owner has decided the first four.
 - Resuming on as many workers leaves the remaining steps as they were. On another number, the unfinished items are batched and dealt afresh at their padded lengths, and shuffled by a new draw if the plan was.
 - A resumed plan lists the finished batches first, unchanged. Its steps and its workers' lists leave them out, and the count for the next resume is of its own steps.
 - Planning checks the budget, the classes, the workers, the multiple and then the lengths, and fails for the first that's bad.
+- Restoring by index fails for the first unknown or repeated index in the list, or else the lowest missing one, or else the lowest whose count is wrong, or else the count of oversized results.

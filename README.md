@@ -39,6 +39,7 @@ demo/main.stet is a longer program, which runs the batches worker by worker.
 | `steps()` | For each step, the batches that run at the same time, one for each worker. |
 | `batch_indexes(worker)` | The indexes in `batches` of that worker's batches. Workers are numbered from 0. |
 | `restore(results, oversized_results)` | Takes a list of results for each batch, and a result for each oversized item, and returns them all in the original order. It fails if any count is wrong. |
+| `restore_indexed(indexed, oversized_results)` | The same, but each list comes with its batch's index, so they can be in any order. |
 | `resume(finished_steps, workers, fingerprint)` | A plan for the rest of the epoch, as described below. The fingerprint is optional. |
 | `fingerprint()` | A whole number to save, which tells this plan from others. |
 | `lengths`, `budget`, `workers`, `shuffle` | What it was given. |
@@ -50,6 +51,26 @@ Every worker gets the same number of batches. The exception is when each batch i
 A plan takes the fewest steps that its padded lengths allow, and never adds one for the sake of balance. So batches of different padded lengths that run together can differ a lot in cost, which matters most if there are few steps.
 
 A million clips take about 0.3 s to plan with 30 classes, and 0.7 s with 10,000. The slowest million that we've tried, with distinct lengths that span all of Int's range, take about 4 s. Memory grows with the items, and not with the classes or the workers.
+
+## Gathering results from workers
+`restore` trusts that its lists are in the order of `batches`. If they arrive in any other, such as worker by worker, put each in a `BatchResults` with its batch's index, and call `restore_indexed`. With the plan above, and `BatchResults` imported:
+
+```stet
+var gathered = List<BatchResults<Text>>()
+for worker in 0..plan.workers {
+  for index in plan.batch_indexes(worker) {
+    results = plan.batches[index].positions.map(position => words[position].upper_ascii())
+    gathered.push(BatchResults { index, results })
+  }
+}
+
+Console.print(plan.restore_indexed(gathered, skipped).join(" "))
+// FIG PINEAPPLE OX (too long) WATERMELON YAM MANDARIN
+```
+
+It fails with a `BadIndex` if an index is `unknown`, `repeated` or `missing`, or else with `restore`'s `Mismatch` if a count is wrong. Either names the batch's index.
+
+A resumed plan needs its finished batches' results too, and those keep their indexes. The others may not, so drop any results of a step that didn't finish.
 
 ## Multiples of 8 or 64
 Accelerators run fastest when a padded length is a multiple of a number such as 8 or 64. Add `multiple: 8` to the settings, and the padded lengths are the multiples of 8 that need the least padding. Zero counts as one.

@@ -648,9 +648,49 @@ pub fn Plan.restore_indexed<T: Owned>(
       and are_at(result, @oversized, old oversized_results)
   }
 
-  var results = List<List<T>>()
-  for entry in take indexed { results.push(take entry.results) }
-  @restore(results, oversized_results)
+  @restore(in_index_order(indexed, @batches.size), oversized_results)
+}
+
+fn in_index_order<T: Owned>(take indexed: List<BatchResults<T>>, count: Size) -> List<List<T>>
+    fails BadIndex {
+  proved require count <= 1 << 48
+  claim never panics
+  claim succeeds == has_each_index(old indexed, count)
+  claim if succeeds {
+    result.size == count
+      and every entry in old indexed { identical(result[entry.index], entry.results) }
+  }
+
+  var ordered = List.filled_by(count, _ => List<T>()), is_given = List.filled(count, false)
+  for at, entry in take indexed {
+    invariant ordered.size == count and is_given.size == count
+    invariant every earlier in (old indexed)[..at] {
+      0 <= earlier.index < count
+        and is_given[earlier.index]
+        and identical(ordered[earlier.index], earlier.results)
+    }
+
+    invariant every other in 0..count {
+      (old indexed)[..at].count(earlier => earlier.index == other) == Int(is_given[other])
+    }
+
+    index = entry.index
+    if not 0 <= index < count { fail :unknown(index) }
+
+    // If it's been given before, the whole list has it at least twice.
+    prove (old indexed).count(other => other.index == index) >= Int(is_given[index]) + 1 by {
+      prove (old indexed).count(other => other.index == index)
+        == (old indexed)[..at].count(other => other.index == index)
+          + (old indexed)[at..].count(other => other.index == index)
+    }
+
+    if is_given[index] { fail :repeated(index) }
+    is_given[index] = true
+    ordered[index] = take entry.results
+  }
+
+  if is_given.find(false) is some(index) { fail :missing(index) }
+  ordered
 }
 
 fn place<T: Owned>(edit slots: [T?], positions: [Size], take values: List<T>) {

@@ -1,6 +1,6 @@
 // A program that uses the package. Two workers transcribe some audio clips, whose lengths are in
 // seconds, and the transcripts come out in the clips' own order.
-import batching { Batch, Settings }
+import batching { Batch, BatchResults, Settings }
 
 data Clip { name: Text, seconds: Int }
 
@@ -27,13 +27,13 @@ fn main() {
     Console.print("step {number}: {shapes.join(" beside ")}")
   }
 
-  var results = List.filled(plan.batches.size, List<Text>())
+  var gathered = List<BatchResults<Text>>()
   for worker in 0..plan.workers {
     for index in plan.batch_indexes(worker) {
-      results[index] = transcribe(plan.batches[index], clips)
+      gathered.push(BatchResults { index, results: transcribe(plan.batches[index], clips) })
     }
   }
 
   skipped = plan.oversized.map(position => "{clips[position].name}: too long")
-  for line in plan.restore(results, skipped) { Console.print(line) }
+  for line in plan.restore_indexed(gathered, skipped) { Console.print(line) }
 }

@@ -1,14 +1,21 @@
 // A caller for shipping.sh. It makes every call that the package has, and restores results of many
 // types, since a release proves the package's generic code again for each.
-import batching { Plan, Settings, Shuffle }
+import batching { BatchResults, Plan, Settings, Shuffle }
 
 data Score { label: Text, weight: F64 }
 type Outcome = skipped | scored(Score)
 unique type Receipt { number: Int }
 
-fn restored_count<T: Owned>(plan: Plan, make: fn(Size) -> T) -> Size {
-  results = plan.batches.map(batch => batch.positions.map(position => make(position)))
-  count_in(plan, results, plan.oversized.map(position => make(position)))
+// Whether both ways of restoring give a result for each item.
+fn restores<T: Owned>(plan: Plan, make: fn(Size) -> T) -> Bool {
+  results = plan.batches.map(batch => batch.positions.map(make))
+  indexed = List.filled_by(plan.batches.size, index => BatchResults {
+    index,
+    results: plan.batches[index].positions.map(make),
+  })
+
+  count_in(plan, results, plan.oversized.map(make)) == plan.item_count
+    and count_in_indexed(plan, indexed, plan.oversized.map(make)) == plan.item_count
 }
 
 // A claim of the caller's own makes its release prove the package's claims that it rests on.
@@ -17,6 +24,17 @@ fn count_in<T: Owned>(plan: Plan, take results: List<List<T>>, take oversized: L
   claim if succeeds { result == plan.item_count }
 
   plan.restore(results, oversized).size
+}
+
+fn count_in_indexed<T: Owned>(
+  plan: Plan,
+  take indexed: List<BatchResults<T>>,
+  take oversized: List<T>,
+) -> Size {
+  claim never panics
+  claim if succeeds { result == plan.item_count }
+
+  plan.restore_indexed(indexed, oversized).size
 }
 
 fn main() {
@@ -29,17 +47,17 @@ fn main() {
   })
 
   resumed = plan.resume(1, 3, plan.fingerprint())
-  counts = [
-    restored_count(resumed, position => position),
-    restored_count(resumed, position => "item {position}"),
-    restored_count(resumed, position => F64(position)),
-    restored_count(resumed, position => u8.of(position)),
-    restored_count(resumed, position => List.filled(position, F32(0.5))),
-    restored_count(resumed, position => Map.of_pairs([(position, true)])),
-    restored_count(resumed, _ => Outcome.scored(Score { label: "a", weight: 1.0 })),
-    restored_count(resumed, position => Receipt { number: position }),
+  checks = [
+    restores(resumed, position => position),
+    restores(resumed, position => "item {position}"),
+    restores(resumed, position => F64(position)),
+    restores(resumed, position => u8.of(position)),
+    restores(resumed, position => List.filled(position, F32(0.5))),
+    restores(resumed, position => Map.of_pairs([(position, true)])),
+    restores(resumed, _ => Outcome.scored(Score { label: "a", weight: 1.0 })),
+    restores(resumed, position => Receipt { number: position }),
   ]
 
-  Console.print("{counts.all(count => count == resumed.item_count)}")
+  Console.print("{not checks.has(false)}")
   Console.print("{resumed.waste()} {resumed.steps().size} {resumed.batch_indexes(0)}")
 }

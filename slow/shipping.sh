@@ -9,9 +9,9 @@ work=$(mktemp -d)
 cache=$(mktemp -d)
 trap 'rm -rf "$work" "$cache"' EXIT
 
-# Prints the README's example with that number, counting from 1.
+# Prints the README's whole program with that number, counting from 1.
 readme_example() {
-  awk -v wanted="$1" '/^```/ { on = /stet/ && ++count == wanted; next } on' "$package/README.md"
+  awk -v wanted="$1" '/^import / { on = ++count == wanted } /^```/ { on = 0 } on' "$package/README.md"
 }
 
 # Makes a project of the program on standard input, releases it, and checks its first line.
@@ -27,7 +27,7 @@ release() {
 }
 
 readme_example 1 | release first "[3, 10], padding 4"
-readme_example 3 | release training "epoch 0: [[1, 7], [3, 5]]"
+readme_example 2 | release training "epoch 0: [[1, 7], [3, 5]]"
 
 # A release proves the claims that its own calls depend on, for its own types. So one caller does as
 # little as it can, and another makes every call, with results of many types.
