@@ -26,10 +26,28 @@ test "there are no batches if no item fits" {
   expect planned.padding == 0 and planned.waste() == 0.0
 }
 
-test "empty items share one batch" {
-  planned = plan([0, 0, 0], Settings { budget: 1, max_classes: 1 })
-  expect planned.batches == [Batch { padded_length: 0, positions: [0, 1, 2] }]
+test "empty items share one batch, until there are more of them than the budget" {
+  settings = Settings { budget: 4, max_classes: 1 }
+  planned = plan([0, 0, 0, 0], settings)
+  expect planned.batches == [Batch { padded_length: 0, positions: [0, 1, 2, 3] }]
   expect planned.waste() == 0.0
+  expect positions_in(plan([0, 0, 0, 0, 0], settings).batches) == [[0, 1, 2], [3, 4]]
+}
+
+test "empty items are split to keep to the budget, and still cost nothing" {
+  lengths: List<Int> = List.filled(10, 0) + [4]
+  settings = Settings { budget: 4, max_classes: 2 }
+  expect positions_in(plan(lengths, settings).batches) == [[10], [0, 1, 2, 3], [4, 5, 6], [7, 8, 9]]
+
+  shuffle: Shuffle? = if each(false, true) { Shuffle { seed: each(0..20), epoch: 0 } } else { none }
+  one = plan(lengths, Settings { ..settings, shuffle })
+  two = plan(lengths, Settings { ..settings, shuffle, workers: 2 })
+  three = each(one, two).resume(0, 3)
+  expect two.steps().size == 2 and three.steps().size == 2 and three.batches.size == 6
+  for planned in [one, two, three] {
+    expect planned.padded_lengths == [0, 4] and planned.padding == 0
+    expect planned.batches.all(batch => batch.positions.size <= 4)
+  }
 }
 
 test "a class is split evenly, with no small batch at the end" {
