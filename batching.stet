@@ -81,6 +81,8 @@ pub type Plan {
   claim is_rising(@padded_lengths) and every length in @padded_lengths { length >= 0 }
   // However it was shuffled or resumed, it holds each item that fits once, within the budget.
   claim is_batching(@batches, @lengths, @padded_lengths, @budget)
+  // Items of length 0 cost nothing, so the budget limits each batch's count too.
+  claim every batch in @batches { batch.positions.size <= @budget }
   claim are_classed(@batches, @lengths, @padded_lengths) and are_in_order(@batches)
   claim @padding == padding_in(@batches, @lengths) and 0 <= @padding <= cost_in(@batches)
   // The rules on filling and balance are about the batches that are still to run.

@@ -178,6 +178,7 @@ fn expect_epoch_rules(planned: Plan, lengths: [Int], settings: Settings) {
   for batch in planned.batches {
     expect not batch.positions.is_empty() and batch.positions.is_sorted()
     expect i128(batch.positions.size) * batch.padded_length <= settings.budget
+    expect batch.positions.size <= settings.budget
     for position in batch.positions {
       length = lengths[position]
       expect planned.padded_lengths.filter(each => each >= length).min() == batch.padded_length
@@ -202,10 +203,11 @@ fn expect_epoch_rules(planned: Plan, lengths: [Int], settings: Settings) {
 
   expect_even_deal(planned)
   left = planned.batches[planned.finished..]
-  expect planned.steps().size == fewest_batches(left, settings.budget).ceil_div(settings.workers)
+  expect planned.steps().size
+    == fewest_batches(left, settings.budget, settings.budget).ceil_div(settings.workers)
   if settings.shuffle is none {
     expect left.is_sorted_by(batch => -batch.cost())
-    if planned.steps().last() is some(step) { expect_quickest(step, settings.workers) }
+    if planned.steps().last() is some(step) { expect_quickest(step, settings) }
   }
 }
 
@@ -234,21 +236,25 @@ fn step_shapes(planned: Plan) -> List<List<(Int, Int)>> {
 }
 
 // Checks that the workers couldn't finish this step sooner by sharing its items in another way.
-fn expect_quickest(step: [Batch], workers: Int) {
+fn expect_quickest(step: [Batch], settings: Settings) {
   shorter_time = step[0].cost() - 1
   expect step.any(batch => batch.padded_length > shorter_time)
-    or fewest_batches(step, shorter_time) > workers
+    or fewest_batches(step, shorter_time, settings.budget) > settings.workers
 }
 
-// How many batches it takes to hold the same classes, if each is filled to the budget.
-fn fewest_batches(batches: [Batch], budget: Int) -> Int {
+// How many batches it takes to hold the same classes, if each is filled to one of the limits.
+fn fewest_batches(batches: [Batch], max_cost: Int, max_items: Int) -> Int {
   var count = 0
   for padded_length in Set.of(batches.map(batch => batch.padded_length)) {
-    var room = -1
+    var room = 0, seats = 0
     for batch in batches.filter(batch => batch.padded_length == padded_length) {
       for _ in batch.positions {
-        if room < padded_length { (count, room) = (count + 1, budget) }
+        if room < padded_length or seats == 0 {
+          (count, room, seats) = (count + 1, max_cost, max_items)
+        }
+
         room -= padded_length
+        seats -= 1
       }
     }
   }
@@ -341,7 +347,7 @@ fn plain_costs(lengths: [Int], padded_lengths: [Int], settings: Settings) -> Lis
 fn plain_shapes(classes: [Shape], budget: Int, wanted: Int) -> List<Shape> {
   var part_counts = List.filled(classes.size, 1)
   for index, class in classes {
-    while class.parts(part_counts[index])[0].cost() > budget { part_counts[index] += 1 }
+    while class.parts(part_counts[index])[0].is_over(budget) { part_counts[index] += 1 }
   }
 
   for _ in part_counts.sum()..wanted {
@@ -364,6 +370,8 @@ fn plain_shapes(classes: [Shape], budget: Int, wanted: Int) -> List<Shape> {
 data Shape { count: Int, length: Int }
 
 fn Shape.cost(self) -> Int { @count * @length }
+
+fn Shape.is_over(self, budget: Int) -> Bool { @cost() > budget or @count > budget }
 
 // Deals its items out one at a time, so the largest part comes first.
 fn Shape.parts(self, part_count: Size) -> List<Shape> {
@@ -644,6 +652,31 @@ test "plans with many batches keep the rules through restarts" {
 
   restarts = List.filled_by(5, _ => (Size(rng.below(6)), Positive(rng.between(1, 5))))
   expect_restarts(lengths, settings, restarts)
+}
+
+test "plans of mostly empty items keep the rules through restarts" {
+  set_time_limit(120s)
+  var rng = random.new(each(0..300))
+  lengths = List.filled_by(rng.below(50), _ => if rng.below(4) == 0 { rng.below(8) } else { 0 })
+  settings = Settings {
+    budget: rng.between(1, 12),
+    max_classes: rng.between(1, 4),
+    workers: rng.between(1, 9),
+  }
+
+  planned = plan(lengths, settings)
+  expect planned.batches.map(batch => batch.cost())
+    == plain_costs(lengths, planned.padded_lengths, settings)
+
+  shuffle: Shuffle? = if each(false, true) {
+    Shuffle { seed: rng.below(100), epoch: 0 }
+  } else {
+    none
+  }
+
+  expect_rules(lengths, Settings { ..settings, shuffle })
+  restarts = List.filled_by(2, _ => (Size(rng.below(6)), Positive(rng.between(1, 9))))
+  expect_restarts(lengths, Settings { ..settings, shuffle }, restarts)
 }
 
 test "the padded lengths are multiples, and the padding is from the items' own lengths" {
