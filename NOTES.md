@@ -4,13 +4,13 @@
 **What should become of an item that's within the budget, when its next multiple isn't?** Take lengths 3, 17 and 18, a budget of 20, two classes and a multiple of 8. A padded length of 24 would break rule 1, calling the two items oversized would break rule 3, and failing would break rule 8. The ticket names none of those, so they're kept: the longest padded length is then the longest such item's own, and the plan has 8 and 18. Shorter items may share that class, and with one class they all do. If a length that isn't a multiple is worse than leaving those items out, rule 3 has to change. Until then, a caller gets that by rounding the budget down to a multiple.
 
 ## Rules that always hold
-1. No batch's count times its padded length is over the budget.
+1. No batch's count times its padded length is over the budget, and no batch holds more items than the budget, shuffled, resumed or not.
 2. No item is cut short, and there are no more padded lengths than the caller allowed.
 3. Every item is in exactly one batch, unless it's longer than the budget. Then it's reported as oversized.
 4. No other choice of that many multiples has less padding, and the reported waste is the batches' real padding, measured from the items' own lengths.
 5. Batches that run at the same time are neighbors in cost, and differ by at most one item if they have the same padded length. No worker gets more than one batch's worth of work more than another.
 6. The recorded positions put the results back in exactly the original order. Results that come with their batches' indexes are restored exactly, whatever order they arrive in.
-7. No other way of batching the items at the same padded lengths takes fewer steps.
+7. No other way of batching the items at the same padded lengths, within rule 1's limits, takes fewer steps.
 8. All valid input gets a plan.
 9. Shuffling costs nothing: a shuffled plan has the unshuffled plan's padding, and its steps cost the same, in another order.
 10. However often an epoch is resumed, and on whatever workers, each item that fits runs exactly once, at its first padded length and within the budget, and the results go back in exactly the original order.
@@ -28,7 +28,7 @@ The owner has decided the first four.
 - **Steps are balanced, and workers' totals only to within one batch.** Unshuffled, worker 0 gets the costliest batch of every step, so batches of 10, 9, 7 and 6 give two workers 17 and 15.
 - Oversized items have no say in the padded lengths, and don't count toward the waste.
 - If the lengths round up to fewer distinct multiples than `max_classes`, each of those gets a class. With a multiple of 1, there's then no padding.
-- A length may be 0, which counts as a multiple. If 0 is one of the padded lengths, any number of such items fit in one batch.
+- A length may be 0, which counts as a multiple. If 0 is one of the padded lengths, its items cost nothing, and are limited only by their count.
 - A class is split into the fewest batches that keep to the budget, with sizes that differ by at most one. Each batch's items keep the caller's order.
 - If the last step would leave a worker idle, its items are batched again, with one batch for each worker. Each extra batch goes to the class whose batches cost the most. If that step has too few items, as few whole steps before it as will do are batched again with it.
 - No other order of the batches is quicker, but their sizes aren't searched for the quickest plan.

@@ -44,6 +44,8 @@ demo/main.stet is a longer program, which runs the batches worker by worker.
 | `fingerprint()` | A whole number to save, which tells this plan from others. |
 | `lengths`, `budget`, `workers`, `shuffle` | What it was given. |
 
+The budget limits a batch's count as well as its cost, so items of length 0, which cost nothing, can't make a batch of any size.
+
 The same input always gives the same plan, so workers in separate processes can each work it out.
 
 Every worker gets the same number of batches. The exception is when each batch is down to a single item, and then the last step may be short.
@@ -161,13 +163,13 @@ Two things are up to you, and a mistake in either can give a wrong answer with n
 
 **`plan`, shuffled or not**
 - It always ends, and never panics or overflows. It fails exactly when a length is negative or a setting is below 1.
-- No batch is empty, or has a count times padded length that's over the budget.
+- No batch is empty, holds more items than the budget, or has a count times padded length that's over the budget.
 - Each item is in exactly one batch, or else is listed once as oversized, which happens exactly when it's longer than the budget.
 - Each item in a batch is padded to the shortest of `padded_lengths` that holds it. There are at most `max_classes` of those, and each has a batch.
 - Each padded length is a multiple of `multiple`, with one exception. If the longest item that fits would be over the budget once rounded up, its own length is used.
 - With a multiple of 1, each padded length is the length of an item.
 - `padding` is the batches' real padding, and no other choice of at most `max_classes` multiples needs less. Where the exception applies, that item's length counts as one of the multiples.
-- Batches are filled: no other way of batching the items, each at the same padded length, keeps to the budget in fewer steps. Other lengths, or more padding, might take fewer.
+- Batches are filled: no other way of batching the items, each at the same padded length, keeps to those two limits in fewer steps. Other lengths, or more padding, might take fewer.
 - Unless they're shuffled, the batches go from the costliest down.
 - Every worker gets the same number of batches, unless every batch holds a single item.
 - Batches that run together are neighbors in cost: no batch of another step has a cost that lies between theirs. Neighbors can still differ a lot.
@@ -181,7 +183,7 @@ Two things are up to you, and a mistake in either can give a wrong answer with n
 **`resume`, however often it's repeated**
 - It always ends, and never panics or overflows. It fails exactly when the count or the workers are out of range.
 - The finished batches are the earlier finished ones and those of the finished steps, unchanged and in their old order. On as many workers, the other batches are unchanged too.
-- Each item that fits is still in exactly one batch, finished or not, at its first padded length and within the budget. Each batch's positions still rise.
+- Each item that fits is still in exactly one batch, finished or not, at its first padded length. Each batch is still within the budget, in cost and in count, and its positions still rise.
 - The padded lengths, padding, total cost and oversized items don't change.
 - The remaining batches keep `plan`'s rules on the fewest steps, their order, and how they're shared among the workers.
 

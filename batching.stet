@@ -18,7 +18,8 @@ pub type Batch = filling.Batch
 pub type Shuffle = shuffling.Shuffle
 
 pub data Settings {
-  // The most that a batch may cost, which is its number of items times their padded length.
+  // The most that a batch may cost, which is its number of items times their padded length. It's
+  // also the most items that a batch may hold, which only matters for those of length 0.
   budget: Int,
   // The most distinct padded lengths that the plan may use.
   max_classes: Int,
@@ -251,9 +252,10 @@ fn schedule(
   claim is_balanced(result, workers) and (shuffle is not none or is_costliest_first(result))
 
   spec unshuffled = dealing.deal(
-    filling.fill(lengths, positions, padded_lengths, budget),
+    filling.fill(lengths, positions, padded_lengths, budget, budget),
     lengths,
     padded_lengths,
+    budget,
     workers,
   )
   claim if shuffle is none {
@@ -262,9 +264,9 @@ fn schedule(
     have_same_steps(result, unshuffled, workers)
   }
 
-  filled = filling.fill(lengths, positions, padded_lengths, budget)
+  filled = filling.fill(lengths, positions, padded_lengths, max_cost: budget, max_items: budget)
   spec filled_count = filled.size
-  dealt = dealing.deal(filled, lengths, padded_lengths, workers)
+  dealt = dealing.deal(filled, lengths, padded_lengths, budget, workers)
 
   prove every other: List<Batch> {
     if are_within(other, lengths, padded_lengths, budget)
@@ -272,7 +274,7 @@ fn schedule(
       filled_count <= other.size
     }
   } by {
-    filling.none_has_fewer(other, lengths, positions, padded_lengths, budget)
+    filling.none_has_fewer(other, lengths, positions, padded_lengths, budget, budget)
   }
 
   prove is_filled(dealt, lengths, padded_lengths, budget, workers)
@@ -710,8 +712,8 @@ fn place<T: Owned>(edit slots: [T?], positions: [Size], take values: List<T>) {
 
 // The claims above are written in terms of these definitions.
 
-// Whether the batches keep to the budget, and hold each item that can fit exactly once, at the
-// shortest of the padded lengths that holds it.
+// Whether the batches keep to the budget, in cost and in count, and hold each item that can fit
+// exactly once, at the shortest of the padded lengths that holds it.
 pub spec fn is_batching(
   batches: [Batch],
   lengths: [Int],

@@ -4,7 +4,7 @@
 part proofs/dealing
 
 import ./filling {
-  Batch, are_even, are_in_order, cost_of, fits, is_padded_right, items_in, times_in,
+  Batch, are_even, are_in_order, cost_of, fits, is_padded_right, is_within, items_in, times_in,
 }
 import ./padding { is_rising }
 
@@ -14,9 +14,11 @@ pub fn deal(
   take batches: List<Batch>,
   lengths: [Int],
   padded_lengths: [Int],
+  max_items: Int,
   workers: Int,
 ) -> List<Batch> {
   require workers >= 1
+  proved require every batch in batches { batch.positions.size <= max_items }
   proved require is_rising(padded_lengths) and every length in padded_lengths { length >= 0 }
   proved require are_classed(batches, lengths, padded_lengths)
   proved require are_even(batches) and are_in_order(batches)
@@ -27,6 +29,7 @@ pub fn deal(
   claim result.size.ceil_div(workers) == (old batches.size).ceil_div(workers)
   claim result.size % workers == 0 or every batch in result { batch.positions.size == 1 }
   claim are_classed(result, lengths, padded_lengths) and are_in_order(result)
+  claim every batch in result { batch.positions.size <= max_items }
   claim every batch in result {
     any earlier in old batches { cost_of(batch) <= cost_of(earlier) }
   }
@@ -40,7 +43,7 @@ pub fn deal(
   if idle == 0 { return dealt }
 
   last = dealt.split_off(first_to_refill(dealt, workers, idle))
-  dealt.append(costliest_first(refill(last, lengths, padded_lengths, idle)))
+  dealt.append(costliest_first(refill(last, lengths, padded_lengths, max_items, idle)))
   dealt
 }
 
@@ -73,7 +76,14 @@ fn first_to_refill(batches: [Batch], workers: Int, idle: Int) -> Size {
 
 // Puts the same items in `extra` more batches, or each in its own if there are too few. None costs
 // more than the first of the old ones, so they can run in their place.
-fn refill(batches: [Batch], lengths: [Int], padded_lengths: [Int], extra: Int) -> List<Batch> {
+fn refill(
+  batches: [Batch],
+  lengths: [Int],
+  padded_lengths: [Int],
+  max_items: Int,
+  extra: Int,
+) -> List<Batch> {
+  proved require every batch in batches { batch.positions.size <= max_items }
   proved require batches.size > 0 and is_costliest_first(batches) and extra >= 0
   proved require is_rising(padded_lengths) and every length in padded_lengths { length >= 0 }
   proved require are_classed(batches, lengths, padded_lengths)
@@ -83,16 +93,19 @@ fn refill(batches: [Batch], lengths: [Int], padded_lengths: [Int], extra: Int) -
   claim result.size == min(batches.size + extra, items_in(batches))
   claim items_in(result) == items_in(batches)
   claim are_classed(result, lengths, padded_lengths) and are_even(result) and are_in_order(result)
-  claim every batch in result { cost_of(batch) <= cost_of(batches[0]) }
+  claim every batch in result { is_within(batch, cost_of(batches[0]), max_items) }
   claim every position: Size { times_in(result, position) == times_in(batches, position) }
 
   positions = positions_of(batches)
   prove fits(batches[0], Int.max_value())
   ceiling = batches[0].cost()
-  prove every batch in batches { fits(batch, ceiling) and batch.padded_length <= ceiling }
-  proof filling.none_has_fewer(batches, lengths, positions, padded_lengths, ceiling)
+  prove every batch in batches {
+    is_within(batch, ceiling, max_items) and batch.padded_length <= ceiling
+  }
+
+  proof filling.none_has_fewer(batches, lengths, positions, padded_lengths, ceiling, max_items)
   prove batches.size <= items_in(batches) == positions.size
-  filling.fill(lengths, positions, padded_lengths, ceiling, batches.size + extra)
+  filling.fill(lengths, positions, padded_lengths, ceiling, max_items, batches.size + extra)
 }
 
 // The positions of all their items, in rising order.

@@ -19,21 +19,26 @@ pub fn Batch.cost(self) -> Int {
 }
 
 // Puts each item at one of `positions` in the shortest class that holds it, and splits the classes
-// evenly into the fewest batches that keep to the budget. If more are `wanted`, it makes that many,
-// or one for each item.
+// evenly into the fewest batches that keep to both limits. If more are `wanted`, it makes that
+// many, or one for each item.
 pub fn fill(
   lengths: [Int],
   positions: [Size],
   padded_lengths: [Int],
-  budget: Int,
+  max_cost: Int,
+  max_items: Int,
   wanted: Int = 0,
 ) -> List<Batch> {
   proved require is_rising(padded_lengths) and every length in padded_lengths { length >= 0 }
-  proved require are_held(lengths, positions, padded_lengths) and wanted >= 0 and budget >= 0
-  proved require every position in positions { padded(padded_lengths, lengths[position]) <= budget }
+  proved require are_held(lengths, positions, padded_lengths) and wanted >= 0
+  proved require max_cost >= 0 and max_items >= 1
+  proved require every position in positions {
+    padded(padded_lengths, lengths[position]) <= max_cost
+  }
+
   claim never panics
   claim every batch in result {
-    fits(batch, budget)
+    is_within(batch, max_cost, max_items)
       and padded_lengths.has(batch.padded_length)
       and is_padded_right(batch, lengths, padded_lengths)
   }
@@ -41,30 +46,37 @@ pub fn fill(
   claim every position: Size { times_in(result, position) == positions.count_of(position) }
   claim if is_rising(positions) { are_in_order(result) }
   claim are_even(result)
-  claim result.size
-    == max(batches_needed(lengths, positions, padded_lengths, budget), min(wanted, positions.size))
+  claim result.size == max(
+    batches_needed(lengths, positions, padded_lengths, max_cost, max_items),
+    min(wanted, positions.size),
+  )
   claim items_in(result) == positions.size by { items_add_up(result, positions) }
 
   classes = group(lengths, positions, padded_lengths)
   proof items_add_up(classes, positions)
   prove every class in classes {
-    class.positions.size == 0 or 0 <= class.padded_length <= budget
+    class.positions.size == 0 or 0 <= class.padded_length <= max_cost
   } by {
     prove class.positions.size == 0 or times_in(classes, class.positions[0]) > 0
   }
 
-  fewest = classes.map(class => fewest_parts(class, budget))
+  fewest = classes.map(class => fewest_parts(class, max_cost, max_items))
   prove fewest == padded_lengths.map(
-    length => parts_needed(class_size(lengths, positions, padded_lengths, length), length, budget)
+    length => parts_needed(
+      class_size(lengths, positions, padded_lengths, length),
+      length,
+      max_cost,
+      max_items,
+    )
   )
-  prove every index, class in classes { can_fit(class, fewest[index], budget) }
+  prove every index, class in classes { can_fit(class, fewest[index], max_cost, max_items) }
   counts = part_counts(classes, fewest, wanted)
-  prove every index, class in classes { can_fit(class, counts[index], budget) } by {
-    more_parts_fit(class, fewest[index], counts[index], budget)
+  prove every index, class in classes { can_fit(class, counts[index], max_cost, max_items) } by {
+    more_parts_fit(class, fewest[index], counts[index], max_cost, max_items)
   }
 
   parts = split_all(classes, counts)
-  proof parts_fit(parts, classes, counts, budget)
+  proof parts_fit(parts, classes, counts, max_cost, max_items)
   proof parts_are_even(parts, classes, counts)
   parts
 }
@@ -103,16 +115,17 @@ fn group(lengths: [Int], positions: [Size], padded_lengths: [Int]) -> List<Batch
   classes
 }
 
-fn fewest_parts(class: Batch, budget: Int) -> Size {
-  proved require class.positions.size == 0 or 0 <= class.padded_length <= budget
-  claim can_fit(class, result, budget)
-  claim result == parts_needed(class.positions.size, class.padded_length, budget)
+fn fewest_parts(class: Batch, max_cost: Int, max_items: Int) -> Size {
+  proved require class.positions.size == 0 or 0 <= class.padded_length <= max_cost
+  proved require max_items >= 1
+  claim can_fit(class, result, max_cost, max_items)
+  claim result == parts_needed(class.positions.size, class.padded_length, max_cost, max_items)
 
   if class.positions.is_empty() { return 0 }
 
-  // Items of length 0 cost nothing, so any number of them fit in one batch.
-  if class.padded_length == 0 { return 1 }
-  class.positions.size.ceil_div(budget / class.padded_length)
+  // Items of length 0 cost nothing, so only their count limits them.
+  if class.padded_length == 0 { return class.positions.size.ceil_div(max_items) }
+  class.positions.size.ceil_div(min(max_cost / class.padded_length, max_items))
 }
 
 // Returns how many parts to split each class into, starting from the fewest that it needs. Each
@@ -120,7 +133,10 @@ fn fewest_parts(class: Batch, budget: Int) -> Size {
 fn part_counts(classes: [Batch], fewest: [Size], wanted: Int) -> List<Size> {
   proved require wanted >= 0 and fewest.size == classes.size
   proved require items_in(classes) <= Int.max_value()
-  proved require every index, class in classes { can_fit(class, fewest[index], Int.max_value()) }
+  proved require every index, class in classes {
+    can_fit(class, fewest[index], Int.max_value(), Int.max_value())
+  }
+
   claim never panics
   claim result.size == classes.size and every index, class in classes {
     fewest[index] <= result[index] and can_split(class, result[index])
@@ -227,8 +243,11 @@ pub spec fn items_in(batches: [Batch]) -> Int { batches.sum(batch => batch.posit
 
 pub spec fn cost_of(batch: Batch) -> Int { batch.positions.size * batch.padded_length }
 
-pub spec fn fits(batch: Batch, budget: Int) -> Bool {
-  batch.positions.size > 0 and 0 <= cost_of(batch) <= budget
+// The budget limits both a batch's cost and its number of items.
+pub spec fn fits(batch: Batch, budget: Int) -> Bool { is_within(batch, budget, budget) }
+
+pub spec fn is_within(batch: Batch, max_cost: Int, max_items: Int) -> Bool {
+  0 < batch.positions.size <= max_items and 0 <= cost_of(batch) <= max_cost
 }
 
 // Whether its padded length is the shortest of the chosen ones that holds each of its items.
@@ -255,11 +274,12 @@ spec fn can_split(batch: Batch, part_count: Int) -> Bool {
   min(batch.positions.size, 1) <= part_count <= batch.positions.size
 }
 
-// Whether it can be split evenly into that many parts, each within the budget.
-spec fn can_fit(class: Batch, part_count: Int, budget: Int) -> Bool {
+// Whether it can be split evenly into that many parts, each within the limits.
+spec fn can_fit(class: Batch, part_count: Int, max_cost: Int, max_items: Int) -> Bool {
   can_split(class, part_count)
     and (part_count == 0
-      or 0 <= class.positions.size.ceil_div(part_count) * class.padded_length <= budget)
+      or (class.positions.size.ceil_div(part_count) <= max_items
+        and 0 <= class.positions.size.ceil_div(part_count) * class.padded_length <= max_cost))
 }
 
 // Whether those with the same padded length differ by at most one item.

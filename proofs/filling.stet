@@ -1,10 +1,23 @@
 // Shows that no way of batching the same classes has fewer batches than `fill` needs, and that its
-// parts are even and keep to the budget.
+// parts are even and keep to the limits.
 
 part of filling
 
-pub spec fn batches_needed(lengths: [Int], positions: [Size], choice: [Int], budget: Int) -> Int {
-  choice.sum(length => parts_needed(class_size(lengths, positions, choice, length), length, budget))
+pub spec fn batches_needed(
+  lengths: [Int],
+  positions: [Size],
+  choice: [Int],
+  max_cost: Int,
+  max_items: Int,
+) -> Int {
+  choice.sum(
+    length => parts_needed(
+      class_size(lengths, positions, choice, length),
+      length,
+      max_cost,
+      max_items,
+    )
+  )
 }
 
 // How many of the items at these positions are padded to this length.
@@ -12,8 +25,14 @@ pub spec fn class_size(lengths: [Int], positions: [Size], choice: [Int], length:
   positions.count(position => padded(choice, lengths.get(position) else 0) == length)
 }
 
-spec fn parts_needed(item_count: Int, length: Int, budget: Int) -> Int {
-  if 0 < length <= budget { item_count.ceil_div(budget / length) } else { min(item_count, 1) }
+spec fn parts_needed(item_count: Int, length: Int, max_cost: Int, max_items: Int) -> Int {
+  room = room_at(length, max_cost, max_items)
+  if room > 0 { item_count.ceil_div(room) } else { min(item_count, 1) }
+}
+
+// How many items a batch can hold at this padded length.
+spec fn room_at(length: Int, max_cost: Int, max_items: Int) -> Int {
+  if length > 0 { min(max_cost / length, max_items) } else { max_items }
 }
 
 pub proof fn none_has_fewer(
@@ -21,24 +40,25 @@ pub proof fn none_has_fewer(
   lengths: [Int],
   positions: [Size],
   choice: [Int],
-  budget: Int,
+  max_cost: Int,
+  max_items: Int,
 ) {
   require is_rising(choice)
   require every batch in batches {
-    fits(batch, budget) and is_padded_right(batch, lengths, choice)
+    is_within(batch, max_cost, max_items) and is_padded_right(batch, lengths, choice)
   }
 
   require every position: Size { times_in(batches, position) == positions.count_of(position) }
-  claim batches_needed(lengths, positions, choice, budget) <= batches.size
+  claim batches_needed(lengths, positions, choice, max_cost, max_items) <= batches.size
 
   joined = batches.flat_map(batch => batch.positions)
   joined_has_each(batches)
   prove is_permutation(joined, positions)
   prove every length in choice {
-    parts_needed(class_size(lengths, positions, choice, length), length, budget)
+    parts_needed(class_size(lengths, positions, choice, length), length, max_cost, max_items)
       <= count_at(batches, length)
   } by {
-    class_has_room(batches, lengths, choice, budget, length)
+    class_has_room(batches, lengths, choice, max_cost, max_items, length)
   }
 
   classes_are_apart(batches, choice)
@@ -60,17 +80,24 @@ pub proof fn joined_has_each(batches: [Batch]) {
 }
 
 // Each batch of a class has room for only so many of its items.
-proof fn class_has_room(batches: [Batch], lengths: [Int], choice: [Int], budget: Int, length: Int) {
+proof fn class_has_room(
+  batches: [Batch],
+  lengths: [Int],
+  choice: [Int],
+  max_cost: Int,
+  max_items: Int,
+  length: Int,
+) {
   require every batch in batches {
-    fits(batch, budget) and is_padded_right(batch, lengths, choice)
+    is_within(batch, max_cost, max_items) and is_padded_right(batch, lengths, choice)
   }
 
   spec item_count = class_size(lengths, batches.flat_map(batch => batch.positions), choice, length)
   claim item_count == 0 or count_at(batches, length) > 0
-  claim if 0 < length <= budget { item_count <= count_at(batches, length) * (budget / length) }
+  claim item_count <= count_at(batches, length) * room_at(length, max_cost, max_items)
 
   if batches.last() is some(last) {
-    class_has_room(batches[..batches.size - 1], lengths, choice, budget, length)
+    class_has_room(batches[..batches.size - 1], lengths, choice, max_cost, max_items, length)
     prove class_size(lengths, last.positions, choice, length)
       == if last.padded_length == length { last.positions.size } else { 0 }
   }
@@ -139,15 +166,21 @@ proof fn counts_are_bounded(classes: [Batch], counts: [Size]) {
   }
 }
 
-proof fn more_parts_fit(class: Batch, fewer: Int, more: Int, budget: Int) {
-  require can_fit(class, fewer, budget), fewer <= more, can_split(class, more)
-  claim can_fit(class, more, budget)
+proof fn more_parts_fit(class: Batch, fewer: Int, more: Int, max_cost: Int, max_items: Int) {
+  require can_fit(class, fewer, max_cost, max_items), fewer <= more, can_split(class, more)
+  claim can_fit(class, more, max_cost, max_items)
 }
 
-proof fn parts_fit(parts: [Batch], classes: [Batch], counts: [Size], budget: Int) {
+proof fn parts_fit(
+  parts: [Batch],
+  classes: [Batch],
+  counts: [Size],
+  max_cost: Int,
+  max_items: Int,
+) {
   require are_parts(parts, classes, counts)
-  require every index, class in classes { can_fit(class, counts[index], budget) }
-  claim every part in parts { fits(part, budget) }
+  require every index, class in classes { can_fit(class, counts[index], max_cost, max_items) }
+  claim every part in parts { is_within(part, max_cost, max_items) }
 }
 
 proof fn parts_are_even(parts: [Batch], classes: [Batch], counts: [Size]) {
