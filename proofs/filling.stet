@@ -100,6 +100,11 @@ proof fn class_has_room(
     class_has_room(batches[..batches.size - 1], lengths, choice, max_cost, max_items, length)
     prove class_size(lengths, last.positions, choice, length)
       == if last.padded_length == length { last.positions.size } else { 0 }
+
+    // The last batch adds at most one batch's room. Without this step, the proof is slow.
+    prove last.positions.size <= room_at(last.padded_length, max_cost, max_items)
+    prove count_at(batches, length)
+      == count_at(batches[..batches.size - 1], length) + Int(last.padded_length == length)
   }
 }
 
