@@ -1,6 +1,6 @@
 // Plans, shuffles and resumes a million items of several kinds, checks that they come back in
 // order, and prints the times.
-import batching { Plan, Settings, Shuffle }
+import batching { BatchResults, Plan, Settings, Shuffle }
 import random
 
 const item_count = 1_000_000
@@ -14,7 +14,12 @@ fn check(name: Str, lengths: [Int], settings: Settings) {
 
   more = Settings { ..settings, workers: settings.workers + 1 }
   resumed = checked("  resumed", more, () => plan.resume(1, more.workers))
-  both = checked("  shuffled and resumed", more, () => shuffled.resume(1, more.workers))
+  saved = shuffled.fingerprint()
+  both = checked(
+    "  shuffled, and resumed with its fingerprint",
+    more,
+    () => shuffled.resume(1, more.workers, saved),
+  )
   if [shuffled.waste(), resumed.waste(), both.waste()].any(waste => waste != plan.waste()) {
     panic("the waste changed")
   }
@@ -32,10 +37,22 @@ fn checked<E>(name: Str, settings: Settings, make: fn() -> Plan fails E) -> Plan
 
   if (plan.batches.size - plan.finished) % settings.workers != 0 { panic("a worker is idle") }
   if plan.batches.any(batch => batch.cost() > settings.budget) { panic("a batch is over budget") }
+  if plan.batches.any(batch => batch.positions.size > settings.budget) {
+    panic("a batch has too many items")
+  }
 
   restored = plan.restore(plan.batches.map(batch => batch.positions), plan.oversized)
   if restored != List.filled_by(item_count, position => Size(position)) {
     panic("the order was lost")
+  }
+
+  indexed = List.filled_by(plan.batches.size, index => BatchResults {
+    index,
+    results: plan.batches[index].positions,
+  })
+
+  if plan.restore_indexed(indexed.reversed(), plan.oversized) != restored {
+    panic("the order was lost by index")
   }
 
   var busy: i128 = 0, total: i128 = 0
@@ -79,6 +96,15 @@ fn main() {
     budget: 65_536,
     max_classes: 16,
     workers: 64,
+    multiple: 8,
+  })
+
+  half_empty =
+    List.filled_by(item_count, position => if position % 2 == 0 { 0 } else { rng.between(1, 512) })
+  check("half empty", half_empty, Settings {
+    budget: 4096,
+    max_classes: 16,
+    workers: 8,
     multiple: 8,
   })
 
