@@ -61,8 +61,8 @@ A million clips take about 0.3 s to plan with 30 classes, and 0.7 s with 10,000.
 var gathered = List<BatchResults<Text>>()
 for worker in 0..plan.workers {
   for index in plan.batch_indexes(worker) {
-    results = plan.batches[index].positions.map(position => words[position].upper_ascii())
-    gathered.push(BatchResults { index, results })
+    loud = plan.batches[index].positions.map(position => words[position].upper_ascii())
+    gathered.push(BatchResults { index, results: loud })
   }
 }
 
