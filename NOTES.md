@@ -1,7 +1,7 @@
 # Notes
 
 ## Open questions
-**What should become of an item that's within the budget, when its next multiple isn't?** Take lengths 3, 17 and 18, a budget of 20, two classes and a multiple of 8. A padded length of 24 would break rule 1, calling the two items oversized would break rule 3, and failing would break rule 8. The ticket names none of those, so they're kept: the longest padded length is then the longest such item's own, and the plan has 8 and 18. Shorter items may share that class, and with one class they all do. If a length that isn't a multiple is worse than leaving those items out, rule 3 has to change. Until then, a caller gets that by rounding the budget down to a multiple.
+None.
 
 ## Rules that always hold
 1. No batch's count times its padded length is over the budget, and no batch holds more items than the budget, shuffled, resumed or not.
@@ -14,9 +14,10 @@
 8. All valid input gets a plan.
 9. Shuffling costs nothing: a shuffled plan has the unshuffled plan's padding, and its steps cost the same, in another order.
 10. However often an epoch is resumed, and on whatever workers, each item that fits runs exactly once, at its first padded length and within the budget, and the results go back in exactly the original order.
-11. Every padded length is used by some item, and is a multiple of the caller's `multiple`. The one exception is in the open question above.
+11. Every padded length is used by some item, and is a multiple of the caller's `multiple`. The one exception is for an item that's within the budget when its next multiple isn't. It still runs, and the last padded length is the longest such item's own.
 12. A multiple of 1, which is the default, changes nothing in a plan, shuffled, resumed or not.
 13. Equal plans have the same fingerprint in any process or build, and other plans have another, except by rare chance. Resuming with a fingerprint that isn't the plan's fails.
+14. A program that only imports the package can be released, and can confirm all that README.md calls proved. The gate doesn't check this, so run slow/shipping.sh after changing code or a proof.
 
 In a resumed plan, rules 5 and 7 are about the remaining batches, and the others are about the whole epoch.
 
