@@ -154,12 +154,12 @@ fn main() {
 }
 ```
 
-Shuffling a million clips adds 0.1 to 0.2 s to their plan, and resuming them takes 0.1 to 0.3 s. They cost more if nearly every item has a batch of its own. With a million classes, a plan takes about 0.3 s, a shuffled one 0.8 s, and resuming that 1.1 s.
+Shuffling a million clips adds 0.1 to 0.2 s to their plan, and resuming them takes 0.1 to 0.3 s. Their fingerprint takes about 0.02 s, each time that it's asked for or checked. They cost more if nearly every item has a batch of its own. With a million classes, a plan takes about 0.3 s, a shuffled one 0.8 s, and resuming that 1.1 s.
 
 ## What's proved
-The proofs take Stet's standard library on trust, and assume that memory doesn't run out.
+The proofs take Stet's standard library on trust, and assume that memory doesn't run out. To confirm them, run `stet prove deps` in your own project.
 
-Two things are up to you, and a mistake in either can give a wrong answer with no failure. After a restart, rebuild the plan from the same lengths and settings, and repeat the same resumes, or items can be skipped or run twice. And give `restore` its results in the order of `batches` and their `positions`, since it only checks their counts.
+Some mistakes can still give a wrong answer with no failure. If you resume without a fingerprint, nothing checks that you rebuilt the same plan. `restore` only checks its results' counts, and not that they're in the order of `batches`. And with either way of restoring, each batch's results have to be in the order of its `positions`.
 
 **`plan`, shuffled or not**
 - It always ends, and never panics or overflows. It fails exactly when a length is negative or a setting is below 1.
@@ -181,7 +181,7 @@ Two things are up to you, and a mistake in either can give a wrong answer with n
 - It has the same steps in some order, each with the same padded lengths and counts. A short last step stays last.
 
 **`resume`, however often it's repeated**
-- It always ends, and never panics or overflows. It fails exactly when the count or the workers are out of range.
+- It always ends, and never panics or overflows. It fails exactly when it's given a fingerprint that isn't the plan's, or the count or the workers are out of range. A wrong fingerprint is always the failure that it names.
 - The finished batches are the earlier finished ones and those of the finished steps, unchanged and in their old order. On as many workers, the other batches are unchanged too.
 - Each item that fits is still in exactly one batch, finished or not, at its first padded length. Each batch is still within the budget, in cost and in count, and its positions still rise.
 - The padded lengths, padding, total cost and oversized items don't change.
@@ -190,18 +190,22 @@ Two things are up to you, and a mistake in either can give a wrong answer with n
 **A Plan's other methods, shuffled, resumed or not**
 - `steps` gives each remaining batch out exactly once, and so does `batch_indexes` over all the workers. They agree on which worker runs it, and in which step.
 - No worker's total cost is above another's by more than the costliest batch, counting only the remaining ones. That says little if there are few steps.
-- `restore` puts each result at its own item's position, and fails only if a count is wrong. Its proofs are for Int and Text results, and the code is the same for any type.
+- `restore` puts each result at its own item's position, and fails only if a count is wrong.
+- `restore_indexed` does the same, whatever order the lists come in. It fails exactly when an index is unknown, repeated or missing, or a count is wrong. The proofs of both are for Int and Text results, and the code is the same for any type.
+- `fingerprint` is from 0 to 2^53 - 1. That it tells plans apart is only tested.
 - `waste` is the padding divided by the batches' cost, or 0 if they cost nothing.
 - None of them panics, except that `batch_indexes` checks on every call that the worker exists.
 
 **Only tested**
 - That a shuffle is fair, and that another seed or epoch gives another draw. The proofs would also hold if nothing moved. The tests count the outcomes of small plans over 3,000 epochs, for resumed plans too.
+- That equal plans have the same fingerprint, and others don't. The proofs would also hold if it were always 0. The tests compare 5,000 small plans, and check two fingerprints that were worked out separately. The chance of 1 in 2^53 rests on SHA-256.
 - That plans with a multiple of 1 are the same as before that setting was added. A test has a checksum of 100 of the earlier plans, shuffled and resumed ones too.
 - How many batches each class gets, within those rules. Their costs are compared with a plain version's, and a resumed plan's steps with those of a new plan for the same items.
 - That no other way of sharing an unshuffled plan's last step among the workers finishes sooner.
 - That if all the items have the same length, the plan takes at most one item's time longer than an even split among the workers.
 - That no other order of the same batches runs in less time.
 - That `waste` is still from 0 to 1 after rounding.
-- Which problem a failure names, and its message.
+- Which problem any other failure names, and each message.
+- That programs which add the package can be released and can confirm its proofs, and that it can be published. slow/shipping.sh checks those in about four minutes, and `stet test` doesn't run it.
 
 The times above were measured. test/large.stet prints them, and doesn't fail if they grow.
