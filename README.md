@@ -154,7 +154,7 @@ fn main() {
 }
 ```
 
-Shuffling a million clips adds 0.1 to 0.2 s to their plan, and resuming them takes 0.1 to 0.3 s. Their fingerprint takes about 0.02 s, each time that it's asked for or checked. They cost more if nearly every item has a batch of its own. With a million classes, a plan takes about 0.3 s, a shuffled one 0.8 s, and resuming that 1.1 s.
+Shuffling a million clips adds 0.1 to 0.2 s to their plan, and resuming them takes 0.1 to 0.3 s. They cost more if nearly every item has a batch of its own. With a million classes, a plan takes about 0.3 s, a shuffled one 0.8 s, and resuming that 1.1 s. The fingerprint of a million clips takes about 0.02 s, each time that it's asked for or checked.
 
 ## What's proved
 The proofs take Stet's standard library on trust, and assume that memory doesn't run out. To confirm them, run `stet prove deps` in your own project.

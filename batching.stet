@@ -278,6 +278,8 @@ fn schedule(
   }
 
   prove is_filled(dealt, lengths, padded_lengths, budget, workers)
+
+  // Going from the costliest down is what makes each step's batches neighbors in cost.
   proof dealing.sorted_steps_are_apart(dealt, workers)
   some(draw) = shuffle else return dealt
   var rng = draw.generator(finished)
@@ -667,7 +669,6 @@ fn in_index_order<T: Owned>(take indexed: List<BatchResults<T>>, count: Size) ->
 
   var ordered = List.filled_by(count, _ => List<T>()), is_given = List.filled(count, false)
   for at, entry in take indexed {
-    invariant ordered.size == count and is_given.size == count
     invariant every earlier in (old indexed)[..at] {
       0 <= earlier.index < count
         and is_given[earlier.index]
@@ -682,11 +683,7 @@ fn in_index_order<T: Owned>(take indexed: List<BatchResults<T>>, count: Size) ->
     if not 0 <= index < count { fail :unknown(index) }
 
     // If it's been given before, the whole list has it at least twice.
-    prove (old indexed).count(other => other.index == index) >= Int(is_given[index]) + 1 by {
-      prove (old indexed).count(other => other.index == index)
-        == (old indexed)[..at].count(other => other.index == index)
-          + (old indexed)[at..].count(other => other.index == index)
-    }
+    prove (old indexed).count(other => other.index == index) >= Int(is_given[index]) + 1
 
     if is_given[index] { fail :repeated(index) }
     is_given[index] = true

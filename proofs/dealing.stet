@@ -46,7 +46,6 @@ pub proof fn rest_is_filled(
 
     // The steps that ran, and then the other batches, are one way to batch the whole.
     prove have_same_items(whole, batches)
-    prove whole.size.ceil_div(workers) == steps + other.size.ceil_div(workers)
   }
 }
 

@@ -103,8 +103,6 @@ proof fn class_has_room(
 
     // The last batch adds at most one batch's room. Without this step, the proof is slow.
     prove last.positions.size <= room_at(last.padded_length, max_cost, max_items)
-    prove count_at(batches, length)
-      == count_at(batches[..batches.size - 1], length) + Int(last.padded_length == length)
   }
 }
 
