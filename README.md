@@ -157,7 +157,7 @@ fn main() {
 Shuffling a million clips adds 0.1 to 0.2 s to their plan, and resuming them takes 0.1 to 0.3 s. They cost more if nearly every item has a batch of its own. With a million classes, a plan takes about 0.3 s, a shuffled one 0.8 s, and resuming that 1.1 s. The fingerprint of a million clips takes about 0.02 s, each time that it's asked for or checked.
 
 ## What's proved
-The proofs take Stet's standard library on trust, and assume that memory doesn't run out. To confirm them, run `stet prove deps` in your own project.
+The proofs take Stet's standard library on trust, and assume that memory doesn't run out. To confirm them, run `stet prove deps` in your own project. That confirms that `plan` and `resume` never panic, but your own `claim never panics` or `must not panic` on code that calls them isn't proved, since Stet works that out afresh.
 
 Some mistakes can still give a wrong answer with no failure. If you resume without a fingerprint, nothing checks that you rebuilt the same plan. `restore` only checks its results' counts, and not that they're in the order of `batches`. And with either way of restoring, each batch's results have to be in the order of its `positions`.
 
@@ -206,6 +206,6 @@ Some mistakes can still give a wrong answer with no failure. If you resume witho
 - That no other order of the same batches runs in less time.
 - That `waste` is still from 0 to 1 after rounding.
 - Which problem any other failure names, and each message.
-- That programs which add the package can be released and can confirm its proofs, and that it can be published. slow/shipping.sh checks those in about four minutes, and `stet test` doesn't run it.
+- That programs which add the package can be released and can confirm its proofs, and that it can be published. slow/shipping.sh checks those in about three minutes, and `stet test` doesn't run it.
 
 The times above were measured. test/large.stet prints them, and doesn't fail if they grow.
