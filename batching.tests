@@ -1,5 +1,33 @@
 import random
 
+// The batches are at positions [0, 3] and [2], and position 1 is oversized.
+fn plan_of_four() -> Plan { plan([5, 99, 1, 5], Settings { budget: 10, max_classes: 2 }) }
+
+const nine_lengths: List<Int> = [3, 10, 2, 10, 3, 9, 25, 8, 1]
+
+fn plan_of_nine(workers: Int, shuffle: Shuffle? = none) -> Plan {
+  plan(nine_lengths, Settings { budget: 20, max_classes: 2, workers, shuffle })
+}
+
+// Checks what every plan of the nine lengths has in common.
+fn expect_plan_of_nine(planned: Plan) {
+  expect planned.padded_lengths == [3, 10] and planned.padding == 6 and planned.oversized == [6]
+  expect planned.restore(positions_in(planned.batches), [6]) == [0, 1, 2, 3, 4, 5, 6, 7, 8]
+}
+
+const fives_settings = Settings { budget: 10, max_classes: 1, workers: 2 }
+
+// By default, its batches are at positions [0, 1], [2, 3], [4, 5] and [6, 7], in two steps.
+fn eight_fives(settings: Settings = fives_settings) -> Plan { plan(List.filled(8, 5), settings) }
+
+fn positions_in(batches: [Batch]) -> List<List<Size>> { batches.map(batch => batch.positions) }
+
+// Each step's padded lengths and counts, whichever workers have them.
+fn step_shapes(planned: Plan) -> List<List<(Int, Int)>> {
+  planned.steps()
+    .map(step => step.map(batch => (batch.padded_length, Int(batch.positions.size))).sorted())
+}
+
 test "a small plan in full" {
   planned = plan([3, 9, 2, 50, 10, 3, 8], Settings { budget: 20, max_classes: 2 })
   expect planned.padded_lengths == [3, 10]
@@ -115,9 +143,6 @@ test "bad input is refused" {
   expect "{Problem.negative_length(1)}" == "the item at position 1 has a negative length"
 }
 
-// The batches are at positions [0, 3] and [2], and position 1 is oversized.
-fn plan_of_four() -> Plan { plan([5, 99, 1, 5], Settings { budget: 10, max_classes: 2 }) }
-
 test "results go back to their items' positions" {
   expect plan_of_four().restore<Text>([["a", "d"], ["c"]], ["b"]) == ["a", "b", "c", "d"]
 }
@@ -229,12 +254,6 @@ fn expect_same_totals(planned: Plan, other: Plan) {
   expect planned.padding == other.padding and planned.waste() == other.waste()
 }
 
-// Each step's padded lengths and counts, whichever workers have them.
-fn step_shapes(planned: Plan) -> List<List<(Int, Int)>> {
-  planned.steps()
-    .map(step => step.map(batch => (batch.padded_length, Int(batch.positions.size))).sorted())
-}
-
 // Checks that the workers couldn't finish this step sooner by sharing its items in another way.
 fn expect_quickest(step: [Batch], settings: Settings) {
   shorter_time = step[0].cost() - 1
@@ -314,37 +333,37 @@ test "equal items take as long as a worker's fair share, or one item longer over
 // A slow version of the rules in NOTES.md for splitting classes and filling the last step. It gives
 // each batch's cost, from the costliest down.
 fn plain_costs(lengths: [Int], padded_lengths: [Int], settings: Settings) -> List<Int> {
-  var classes = List<Shape>(), shorter = -1
+  var classes = List<Group>(), shorter = -1
   for length in padded_lengths {
-    classes.push(Shape { count: lengths.count(each => shorter < each <= length), length })
+    classes.push(Group { count: lengths.count(each => shorter < each <= length), length })
     shorter = length
   }
 
-  var shapes = plain_shapes(classes, settings.budget, 0)
-  shapes.sort_by(shape => -shape.cost())
+  var groups = plain_groups(classes, settings.budget, 0)
+  groups.sort_by(group => -group.cost())
   var idle = 0
-  while (shapes.size + idle) % settings.workers != 0 { idle += 1 }
+  while (groups.size + idle) % settings.workers != 0 { idle += 1 }
 
   // The last step is refilled, and as few of the steps before it as will do.
-  var first = shapes.size / settings.workers * settings.workers
-  while first > 0 and shapes[first..].sum(shape => shape.count) < shapes.size - first + idle {
+  var first = groups.size / settings.workers * settings.workers
+  while first > 0 and groups[first..].sum(group => group.count) < groups.size - first + idle {
     first -= settings.workers
   }
 
-  last = shapes.split_off(first)
-  pooled = padded_lengths.map(length => Shape {
-    count: last.filter(shape => shape.length == length).sum(shape => shape.count),
+  last = groups.split_off(first)
+  pooled = padded_lengths.map(length => Group {
+    count: last.filter(group => group.length == length).sum(group => group.count),
     length,
   })
 
-  shapes.append(
-    plain_shapes(pooled.filter(class => class.count > 0), settings.budget, last.size + idle)
+  groups.append(
+    plain_groups(pooled.filter(class => class.count > 0), settings.budget, last.size + idle)
   )
-  shapes.map(shape => shape.cost()).sorted().reversed()
+  groups.map(group => group.cost()).sorted().reversed()
 }
 
 // Splits the classes to fit the budget, and then the costliest until there are `wanted` parts.
-fn plain_shapes(classes: [Shape], budget: Int, wanted: Int) -> List<Shape> {
+fn plain_groups(classes: [Group], budget: Int, wanted: Int) -> List<Group> {
   var part_counts = List.filled(classes.size, 1)
   for index, class in classes {
     while class.parts(part_counts[index])[0].is_over(budget) { part_counts[index] += 1 }
@@ -362,20 +381,21 @@ fn plain_shapes(classes: [Shape], budget: Int, wanted: Int) -> List<Shape> {
     if chosen is some(index) { part_counts[index] += 1 }
   }
 
-  var parts = List<Shape>()
+  var parts = List<Group>()
   for index, class in classes { parts.append(class.parts(part_counts[index])) }
   parts
 }
 
-data Shape { count: Int, length: Int }
+// Some items of one padded length, which are a whole class or one of its batches.
+data Group { count: Int, length: Int }
 
-fn Shape.cost(self) -> Int { @count * @length }
+fn Group.cost(self) -> Int { @count * @length }
 
-fn Shape.is_over(self, budget: Int) -> Bool { @cost() > budget or @count > budget }
+fn Group.is_over(self, budget: Int) -> Bool { @cost() > budget or @count > budget }
 
 // Deals its items out one at a time, so the largest part comes first.
-fn Shape.parts(self, part_count: Size) -> List<Shape> {
-  var parts = List.filled(part_count, Shape { count: 0, length: @length })
+fn Group.parts(self, part_count: Size) -> List<Group> {
+  var parts = List.filled(part_count, Group { count: 0, length: @length })
   for item in 0..@count { parts[item % part_count].count += 1 }
   parts
 }
@@ -394,31 +414,17 @@ test "batches are split as the plain version splits them" {
     == plain_costs(lengths, planned.padded_lengths, settings)
 }
 
-const list_a: List<Int> = [3, 10, 2, 10, 3, 9, 25, 8, 1]
-
-fn plan_of_list_a(workers: Int, shuffle: Shuffle? = none) -> Plan {
-  plan(list_a, Settings { budget: 20, max_classes: 2, workers, shuffle })
-}
-
-// Checks what every plan of list A has in common.
-fn expect_list_a(planned: Plan) {
-  expect planned.padded_lengths == [3, 10] and planned.padding == 6 and planned.oversized == [6]
-  expect planned.restore(positions_in(planned.batches), [6]) == [0, 1, 2, 3, 4, 5, 6, 7, 8]
-}
-
-fn positions_in(batches: [Batch]) -> List<List<Size>> { batches.map(batch => batch.positions) }
-
 test "a plan with no seed isn't shuffled" {
-  planned = plan_of_list_a(2)
-  expect_list_a(planned)
+  planned = plan_of_nine(2)
+  expect_plan_of_nine(planned)
   expect planned.steps().map(step => positions_in(step)) == [[[1, 3], [5, 7]], [[0, 2], [4, 8]]]
 }
 
 test "each epoch has the same steps, and either can come first" {
   var first_lengths = Set<Int>()
   for epoch in 0..200 {
-    planned = plan_of_list_a(2, Shuffle { seed: 7, epoch })
-    expect_list_a(planned)
+    planned = plan_of_nine(2, Shuffle { seed: 7, epoch })
+    expect_plan_of_nine(planned)
     expect step_shapes(planned).sorted() == [[(3, 2), (3, 2)], [(10, 2), (10, 2)]]
     first_lengths.add(planned.batches[0].padded_length)
   }
@@ -511,9 +517,9 @@ test "any shuffled plan keeps the rules" (
 }
 
 test "the unfinished items are batched again for more workers" {
-  planned = plan_of_list_a(1)
+  planned = plan_of_nine(1)
   resumed = planned.resume(1, 3)
-  expect_list_a(resumed)
+  expect_plan_of_nine(resumed)
   expect positions_in(resumed.batches) == [[1, 3], [0, 2, 4, 8], [5], [7]] and resumed.finished == 1
   expect resumed.steps().map(step => positions_in(step)) == [[[0, 2, 4, 8], [5], [7]]]
   expect [0, 1, 2].map(worker => resumed.batch_indexes(worker)) == [[1], [2], [3]]
@@ -523,13 +529,13 @@ test "the unfinished items are batched again for more workers" {
   })
 
   // The old plan is as it was.
-  expect_list_a(planned)
+  expect_plan_of_nine(planned)
   expect planned.steps().map(step => positions_in(step)) == [[[1, 3]], [[5, 7]], [[0, 2, 4, 8]]]
 }
 
 test "a padded length stays in the plan when all of its items have finished" {
-  resumed = plan_of_list_a(1).resume(2, 2)
-  expect_list_a(resumed)
+  resumed = plan_of_nine(1).resume(2, 2)
+  expect_plan_of_nine(resumed)
   expect resumed.finished == 2
   expect resumed.steps().map(step => positions_in(step)) == [[[0, 2], [4, 8]]]
   expect step_shapes(resumed) == [[(3, 2), (3, 2)]]
@@ -557,7 +563,7 @@ test "a shuffled plan can be resumed, and resumed again" {
 }
 
 test "a bad count of steps is refused, and then a bad number of workers" {
-  planned = plan_of_list_a(1)
+  planned = plan_of_nine(1)
   count = each(-1, 4, Int.min_value(), Int.max_value())
   expect planned.resume(count, each(0, 1, 2)) fails :finished_steps_out_of_range(3)
   expect planned.resume(1, each(0, -1)) fails :workers_below_one
@@ -569,8 +575,8 @@ test "a bad count of steps is refused, and then a bad number of workers" {
 
 test "resuming after the last step leaves none" {
   workers = each(1, 5, Int.max_value())
-  resumed = plan_of_list_a(1).resume(3, workers)
-  expect_list_a(resumed)
+  resumed = plan_of_nine(1).resume(3, workers)
+  expect_plan_of_nine(resumed)
   expect resumed.finished == 3 and resumed.batches.size == 3 and resumed.steps() == []
   for worker in 0..min(workers, 5) { expect resumed.batch_indexes(worker) == [] }
   expect resumed.batch_indexes(workers - 1) == []
@@ -680,7 +686,7 @@ test "plans of mostly empty items keep the rules through restarts" {
 }
 
 test "the padded lengths are multiples, and the padding is from the items' own lengths" {
-  planned = plan(list_a, Settings { budget: 24, max_classes: 2, multiple: 4 })
+  planned = plan(nine_lengths, Settings { budget: 24, max_classes: 2, multiple: 4 })
   expect planned.padded_lengths == [4, 12] and planned.oversized == [6]
   expect planned.padding == 18 and planned.waste() == 18.0 / 64.0
   expect planned.batches == [
@@ -728,7 +734,8 @@ test "batches are filled at the rounded length" {
 
 test "a plan with a multiple is shuffled, resumed and restored at its lengths" {
   shuffle = Shuffle { seed: 7, epoch: each(0..200) }
-  planned = plan(list_a, Settings { budget: 24, max_classes: 2, workers: 2, shuffle, multiple: 4 })
+  planned =
+    plan(nine_lengths, Settings { budget: 24, max_classes: 2, workers: 2, shuffle, multiple: 4 })
   expect step_shapes(planned).sorted() == [[(4, 2), (4, 2)], [(12, 2), (12, 2)]]
 
   resumed = planned.resume(1, 3)
@@ -843,8 +850,9 @@ test "plans with a multiple and many batches keep the rules through restarts" {
   expect_restarts(lengths, settings, restarts)
 }
 
-// The number is what this test gave before there was a `multiple`. Saved checkpoints rely on it.
-test "plans with no multiple are as they were, shuffled and resumed ones too" {
+// A restart plans its epoch again, and has to get the batches that it saved its count of steps
+// from. So if this checksum changes, checkpoints from earlier versions can't be resumed.
+test "saved checkpoints still get the same plans, shuffled and resumed ones too" {
   set_time_limit(120s)
   var rng = random.new(1), checksum = 0
   for epoch in 0..100 {
@@ -867,14 +875,9 @@ test "plans with no multiple are as they were, shuffled and resumed ones too" {
   expect checksum == 123_304_390
 }
 
-// Its batches are at positions [0, 1], [2, 3], [4, 5] and [6, 7], in two steps.
-const settings_a = Settings { budget: 10, max_classes: 1, workers: 2 }
-
-fn plan_a(settings: Settings = settings_a) -> Plan { plan(List.filled(8, 5), settings) }
-
 // The numbers were worked out with Python's hashlib. Saved checkpoints rely on them.
 test "a plan has the same fingerprint in any process" {
-  expect plan_a().fingerprint() == 7_103_092_932_159_480
+  expect eight_fives().fingerprint() == 7_103_092_932_159_480
 
   shuffled =
     plan([3, 11], Settings { budget: 10, max_classes: 1, shuffle: Shuffle { seed: -1, epoch: 2 } })
@@ -882,8 +885,9 @@ test "a plan has the same fingerprint in any process" {
 }
 
 test "a resumed plan has another fingerprint, even with the same batches" {
-  resumed = plan_a().resume(1, 2)
-  expect resumed.batches == plan_a().batches and resumed.fingerprint() != plan_a().fingerprint()
+  resumed = eight_fives().resume(1, 2)
+  expect resumed.batches == eight_fives().batches
+    and resumed.fingerprint() != eight_fives().fingerprint()
 }
 
 test "each epoch has its own fingerprint" {
@@ -891,7 +895,7 @@ test "each epoch has its own fingerprint" {
   fingerprints = List.filled_by(
     200,
     epoch => plan(List.filled(1000, 5), Settings {
-      ..settings_a,
+      ..fives_settings,
       shuffle: Shuffle { seed: 7, epoch },
     }).fingerprint(),
   )
@@ -929,24 +933,24 @@ test "plans have the same fingerprint exactly when they're equal" {
 }
 
 test "a plan's own fingerprint changes nothing in how it's resumed" {
-  resumed = plan_a().resume(1, 4, plan_a().fingerprint())
-  expect resumed == plan_a().resume(1, 4) and resumed.finished == 2
+  resumed = eight_fives().resume(1, 4, eight_fives().fingerprint())
+  expect resumed == eight_fives().resume(1, 4) and resumed.finished == 2
   expect resumed.steps().map(step => positions_in(step)) == [[[4], [5], [6], [7]]]
 }
 
 test "another plan's fingerprint is refused, before the count and the workers" {
-  saved = plan_a().fingerprint()
+  saved = eight_fives().fingerprint()
   rebuilt = each(
-    plan_a(Settings { ..settings_a, workers: 4 }),
-    plan_a(Settings { ..settings_a, workers: 1 }),
-    plan_a(Settings { ..settings_a, multiple: 8 }),
-    plan_a().resume(1, 2),
+    eight_fives(Settings { ..fives_settings, workers: 4 }),
+    eight_fives(Settings { ..fives_settings, workers: 1 }),
+    eight_fives(Settings { ..fives_settings, multiple: 8 }),
+    eight_fives().resume(1, 2),
   )
 
   expect rebuilt.resume(1, 4, saved) fails :wrong_fingerprint
   expect rebuilt.resume(99, 0, saved) fails :wrong_fingerprint
-  expect plan_a().resume(99, 2, saved) fails :finished_steps_out_of_range(2)
-  expect plan_a().resume(1, 0, saved) fails :workers_below_one
+  expect eight_fives().resume(99, 2, saved) fails :finished_steps_out_of_range(2)
+  expect eight_fives().resume(1, 0, saved) fails :workers_below_one
   expect "{ResumeProblem.wrong_fingerprint}"
     == "the saved fingerprint isn't this plan's, so it's from another plan"
 }
@@ -985,7 +989,7 @@ fn results_of(planned: Plan, indexes: [Int]) -> List<BatchResults<Size>> {
 }
 
 test "results that were gathered worker by worker go back to their own items" {
-  planned = plan_a()
+  planned = eight_fives()
   indexes = planned.batch_indexes(0) + planned.batch_indexes(1)
   expect indexes == [0, 2, 1, 3]
   expect planned.restore_indexed(results_of(planned, indexes)) == [0, 1, 2, 3, 4, 5, 6, 7]
@@ -994,18 +998,19 @@ test "results that were gathered worker by worker go back to their own items" {
 test "indexed results can come in any order" {
   var indexes = List<Int>()
   for index in 0..4 { indexes.insert(each(0..=index), index) }
-  expect plan_a().restore_indexed(results_of(plan_a(), indexes)) == [0, 1, 2, 3, 4, 5, 6, 7]
+  expect eight_fives().restore_indexed(results_of(eight_fives(), indexes))
+    == [0, 1, 2, 3, 4, 5, 6, 7]
 }
 
 test "a resumed plan takes indexed results for its finished batches too" {
-  resumed = plan_a().resume(1, 4)
+  resumed = eight_fives().resume(1, 4)
   expect resumed.restore_indexed(results_of(resumed, [5, 4, 3, 2, 1, 0]))
     == [0, 1, 2, 3, 4, 5, 6, 7]
   expect resumed.restore_indexed(results_of(resumed, [2, 3, 4, 5])) fails BadIndex.missing(0)
 }
 
 test "an index that's unknown, repeated or missing is named" {
-  planned = plan_a()
+  planned = eight_fives()
   expect planned.restore_indexed(results_of(planned, [0, 1, 2])) fails BadIndex.missing(3)
   expect planned.restore_indexed(results_of(planned, [0, 1, 2, 3, 1])) fails BadIndex.repeated(1)
   index = each(4, -1, Int.min_value(), Int.max_value())
@@ -1022,9 +1027,9 @@ test "an index that's unknown, repeated or missing is named" {
 }
 
 test "a wrong number of results names the batch, and not its place in the list" {
-  var indexed = results_of(plan_a(), [2, 0, 1, 3])
+  var indexed = results_of(eight_fives(), [2, 0, 1, 3])
   indexed[0].results.truncate(1)
-  expect plan_a().restore_indexed(indexed) fails Mismatch.batch_size(2, Counts {
+  expect eight_fives().restore_indexed(indexed) fails Mismatch.batch_size(2, Counts {
     expected: 2,
     found: 1,
   })
