@@ -28,6 +28,41 @@ fn step_shapes(planned: Plan) -> List<List<(Int, Int)>> {
     .map(step => step.map(batch => (batch.padded_length, Int(batch.positions.size))).sorted())
 }
 
+type Length = Int where it >= 0
+type Positive = Int where it >= 1
+
+// Fewer than `count` lengths, each below `limit`. The shorter ones are the more common.
+fn draw_lengths(edit rng: random.Rng, count: Int, limit: Int) -> List<Int> {
+  List.filled_by(rng.below(count), _ => rng.below(rng.between(1, limit)))
+}
+
+fn draw_mostly_empty(edit rng: random.Rng) -> List<Int> {
+  List.filled_by(rng.below(50), _ => if rng.below(4) == 0 { rng.below(8) } else { 0 })
+}
+
+// Each setting is from 1 to the number that's given for it.
+fn draw_unshuffled(edit rng: random.Rng, budget: Int, max_classes: Int, workers: Int) -> Settings {
+  Settings {
+    budget: rng.between(1, budget),
+    max_classes: rng.between(1, max_classes),
+    workers: rng.between(1, workers),
+  }
+}
+
+// The same, but the test runs once without a shuffle and once with one.
+fn draw_settings(edit rng: random.Rng, budget: Int, max_classes: Int, workers: Int) -> Settings {
+  var settings = draw_unshuffled(edit rng, budget, max_classes, workers)
+  if each(false, true) {
+    settings.shuffle = Shuffle { seed: rng.below(100), epoch: 0 }
+  }
+
+  settings
+}
+
+fn draw_restarts(edit rng: random.Rng, count: Size, workers: Int) -> List<(Size, Positive)> {
+  List.filled_by(count, _ => (Size(rng.below(6)), Positive(rng.between(1, workers))))
+}
+
 test "a small plan in full" {
   planned = plan([3, 9, 2, 50, 10, 3, 8], Settings { budget: 20, max_classes: 2 })
   expect planned.padded_lengths == [3, 10]
@@ -299,27 +334,25 @@ fn expect_even_deal(planned: Plan) {
   expect loads.all(load => loads.all(other => load - other <= costliest))
 }
 
-type Length = Int where it >= 0
-type Positive = Int where it >= 1
-
-test "any plan keeps the rules" (
+test "any plan keeps the rules, with or without a shuffle and a multiple" (
   lengths: List<Length>,
   budget: Positive,
   max_classes: Positive,
   workers: Positive,
+  shuffle: Shuffle,
+  multiple: Positive,
 ) {
-  expect_rules(lengths, Settings { budget, max_classes, workers })
+  settings = Settings { budget, max_classes, workers }
+  expect_rules(lengths, settings)
+  expect_rules(lengths, Settings { ..settings, shuffle })
+  expect_rules(lengths, Settings { ..settings, multiple })
+  expect_rules(lengths, Settings { ..settings, shuffle, multiple })
 }
 
 test "plans with many batches keep the rules" {
   var rng = random.new(each(0..200))
-  lengths = List.filled_by(rng.below(150), _ => rng.below(rng.between(1, 60)))
-  expect_rules(lengths, Settings {
-    budget: rng.between(1, 200),
-    max_classes: rng.between(1, 8),
-    workers: rng.between(1, 9),
-    shuffle: if each(false, true) { Shuffle { seed: rng.below(100), epoch: 0 } } else { none },
-  })
+  lengths = draw_lengths(edit rng, count: 150, limit: 60)
+  expect_rules(lengths, draw_settings(edit rng, budget: 200, max_classes: 8, workers: 9))
 }
 
 // The items may not divide evenly in the last step, nor in one of those before it.
@@ -400,18 +433,22 @@ fn Group.parts(self, part_count: Size) -> List<Group> {
   parts
 }
 
-test "batches are split as the plain version splits them" {
-  var rng = random.new(each(0..1000))
-  lengths = List.filled_by(rng.below(60), _ => rng.below(rng.between(1, 20)))
-  settings = Settings {
-    budget: rng.between(1, 80),
-    max_classes: rng.between(1, 8),
-    workers: rng.between(1, 16),
-  }
-
+fn expect_plain_costs(lengths: [Int], settings: Settings) {
   planned = plan(lengths, settings)
   expect planned.batches.map(batch => batch.cost())
     == plain_costs(lengths, planned.padded_lengths, settings)
+}
+
+test "batches are split as the plain version splits them" {
+  var rng = random.new(each(0..1000))
+  lengths = draw_lengths(edit rng, count: 60, limit: 20)
+  expect_plain_costs(lengths, draw_unshuffled(edit rng, budget: 80, max_classes: 8, workers: 16))
+}
+
+test "mostly empty items are split as the plain version splits them" {
+  var rng = random.new(each(0..300))
+  lengths = draw_mostly_empty(edit rng)
+  expect_plain_costs(lengths, draw_unshuffled(edit rng, budget: 12, max_classes: 4, workers: 9))
 }
 
 test "a plan with no seed isn't shuffled" {
@@ -504,16 +541,6 @@ test "a short step stays last" (shuffle: Shuffle) {
   planned = plan([9, 8, 7], Settings { budget: 9, max_classes: 3, workers: 2, shuffle })
   expect step_shapes(planned) == [[(8, 1), (9, 1)], [(7, 1)]]
   expect planned.batch_indexes(0) == [0, 2] and planned.batch_indexes(1) == [1]
-}
-
-test "any shuffled plan keeps the rules" (
-  lengths: List<Length>,
-  budget: Positive,
-  max_classes: Positive,
-  workers: Positive,
-  shuffle: Shuffle,
-) {
-  expect_rules(lengths, Settings { budget, max_classes, workers, shuffle })
 }
 
 test "the unfinished items are batched again for more workers" {
@@ -648,41 +675,18 @@ test "any plan keeps the rules through any restarts" (
 test "plans with many batches keep the rules through restarts" {
   set_time_limit(120s)
   var rng = random.new(each(0..200))
-  lengths = List.filled_by(rng.below(150), _ => rng.below(rng.between(1, 60)))
-  settings = Settings {
-    budget: rng.between(1, 200),
-    max_classes: rng.between(1, 8),
-    workers: rng.between(1, 5),
-    shuffle: if each(false, true) { Shuffle { seed: rng.below(100), epoch: 0 } } else { none },
-  }
-
-  restarts = List.filled_by(5, _ => (Size(rng.below(6)), Positive(rng.between(1, 5))))
-  expect_restarts(lengths, settings, restarts)
+  lengths = draw_lengths(edit rng, count: 150, limit: 60)
+  settings = draw_settings(edit rng, budget: 200, max_classes: 8, workers: 5)
+  expect_restarts(lengths, settings, draw_restarts(edit rng, count: 5, workers: 5))
 }
 
 test "plans of mostly empty items keep the rules through restarts" {
   set_time_limit(120s)
   var rng = random.new(each(0..300))
-  lengths = List.filled_by(rng.below(50), _ => if rng.below(4) == 0 { rng.below(8) } else { 0 })
-  settings = Settings {
-    budget: rng.between(1, 12),
-    max_classes: rng.between(1, 4),
-    workers: rng.between(1, 9),
-  }
-
-  planned = plan(lengths, settings)
-  expect planned.batches.map(batch => batch.cost())
-    == plain_costs(lengths, planned.padded_lengths, settings)
-
-  shuffle: Shuffle? = if each(false, true) {
-    Shuffle { seed: rng.below(100), epoch: 0 }
-  } else {
-    none
-  }
-
-  expect_rules(lengths, Settings { ..settings, shuffle })
-  restarts = List.filled_by(2, _ => (Size(rng.below(6)), Positive(rng.between(1, 9))))
-  expect_restarts(lengths, Settings { ..settings, shuffle }, restarts)
+  lengths = draw_mostly_empty(edit rng)
+  settings = draw_settings(edit rng, budget: 12, max_classes: 4, workers: 9)
+  expect_rules(lengths, settings)
+  expect_restarts(lengths, settings, draw_restarts(edit rng, count: 2, workers: 9))
 }
 
 test "the padded lengths are multiples, and the padding is from the items' own lengths" {
@@ -822,32 +826,14 @@ test "no other choice of multiples has less padding" {
   expect Int(planned.padding) == plain_least_padding(fitting, candidates, settings.max_classes)
 }
 
-test "any plan with a multiple keeps the rules" (
-  lengths: List<Length>,
-  budget: Positive,
-  max_classes: Positive,
-  workers: Positive,
-  shuffle: Shuffle?,
-  multiple: Positive,
-) {
-  expect_rules(lengths, Settings { budget, max_classes, workers, shuffle, multiple })
-}
-
 test "plans with a multiple and many batches keep the rules through restarts" {
   set_time_limit(120s)
   var rng = random.new(each(0..100))
-  lengths = List.filled_by(rng.below(60), _ => rng.below(rng.between(1, 60)))
-  settings = Settings {
-    budget: rng.between(1, 100),
-    max_classes: rng.between(1, 8),
-    workers: rng.between(1, 5),
-    shuffle: if each(false, true) { Shuffle { seed: rng.below(100), epoch: 0 } } else { none },
-    multiple: rng.between(2, 16),
-  }
-
+  lengths = draw_lengths(edit rng, count: 60, limit: 60)
+  var settings = draw_settings(edit rng, budget: 100, max_classes: 8, workers: 5)
+  settings.multiple = rng.between(2, 16)
   expect_rules(lengths, settings)
-  restarts = List.filled_by(2, _ => (Size(rng.below(6)), Positive(rng.between(1, 5))))
-  expect_restarts(lengths, settings, restarts)
+  expect_restarts(lengths, settings, draw_restarts(edit rng, count: 2, workers: 5))
 }
 
 // A restart plans its epoch again, and has to get the batches that it saved its count of steps
@@ -1044,13 +1030,7 @@ test "a wrong number of results names the batch, and not its place in the list" 
 test "any plan's indexed results are restored exactly, in whatever order they arrive" {
   var rng = random.new(each(0..200))
   lengths = List.filled_by(rng.below(40), _ => rng.below(12))
-  first = plan(lengths, Settings {
-    budget: rng.between(1, 30),
-    max_classes: rng.between(1, 4),
-    workers: rng.between(1, 4),
-    shuffle: if each(false, true) { Shuffle { seed: rng.below(100), epoch: 0 } } else { none },
-  })
-
+  first = plan(lengths, draw_settings(edit rng, budget: 30, max_classes: 4, workers: 4))
   planned = first.resume(rng.between(0, first.steps().size), rng.between(1, 4))
   var indexes = List.filled_by(planned.batches.size, index => Int(index))
   rng.shuffle(edit indexes)
