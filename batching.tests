@@ -76,6 +76,13 @@ test "a small plan in full" {
   expect planned.waste() == 4.0 / 39.0
 }
 
+test "of two choices with the least padding, the longer lengths are taken" {
+  // Lengths of 1 and 3 would need as little.
+  planned = plan([1, 2, 3], Settings { budget: 6, max_classes: 2 })
+  expect planned.padded_lengths == [2, 3] and planned.padding == 1
+  expect positions_in(planned.batches) == [[0, 1], [2]]
+}
+
 test "an item as long as the budget fits, and a longer one doesn't" {
   planned = plan([11, 10], Settings { budget: 10, max_classes: 1 })
   expect planned.batches == [Batch { padded_length: 10, positions: [1] }]
@@ -135,6 +142,15 @@ test "the costliest batches are the ones that are split for idle workers" {
   expect planned.batches.map(batch => batch.cost()) == [6, 5, 5, 5]
 }
 
+test "of two batches that cost the same, the shorter class runs first and is split first" {
+  lengths: List<Int> = [3, 3, 2, 2, 2]
+  settings = Settings { budget: 6, max_classes: 2 }
+  expect positions_in(plan(lengths, settings).batches) == [[2, 3, 4], [0, 1]]
+
+  on_three = plan(lengths, Settings { ..settings, workers: 3 })
+  expect on_three.steps().map(step => positions_in(step)) == [[[0, 1], [2, 3], [4]]]
+}
+
 test "a class that fills several batches is shared evenly among more workers" {
   planned = plan(List.filled(160, 10), Settings { budget: 320, max_classes: 1, workers: 8 })
   expect planned.batches.map(batch => batch.cost()) == List.filled(8, 200)
@@ -176,6 +192,12 @@ test "bad input is refused" {
   expect "{Problem.max_classes_below_one}" == "max_classes has to be at least 1"
   expect "{Problem.workers_below_one}" == "there has to be at least 1 worker"
   expect "{Problem.negative_length(1)}" == "the item at position 1 has a negative length"
+}
+
+test "the budget is checked first, then the classes, and then the workers" {
+  expect plan([-1], Settings { budget: 0, max_classes: 0, workers: 0 }) fails :budget_below_one
+  expect plan([-1], Settings { budget: 1, max_classes: 0, workers: 0 }) fails :max_classes_below_one
+  expect plan([-1], Settings { budget: 1, max_classes: 1, workers: 0 }) fails :workers_below_one
 }
 
 test "results go back to their items' positions" {
@@ -870,6 +892,22 @@ test "a plan has the same fingerprint in any process" {
   expect shuffled.resume(1, 1).fingerprint() == 2_341_923_013_372_608
 }
 
+test "a plan has the same fingerprint however it was reached" {
+  planned = each(
+    eight_fives(Settings { ..fives_settings, max_classes: 3, multiple: 5 }),
+    eight_fives().resume(0, 2),
+    eight_fives().resume(0, 4).resume(0, 2),
+  )
+
+  expect planned.fingerprint() == 7_103_092_932_159_480
+}
+
+test "another budget gives another fingerprint, even with the same batches" {
+  planned = eight_fives(Settings { ..fives_settings, budget: 11 })
+  expect planned.batches == eight_fives().batches
+  expect planned.fingerprint() == 7_314_505_682_346_396
+}
+
 test "a resumed plan has another fingerprint, even with the same batches" {
   resumed = eight_fives().resume(1, 2)
   expect resumed.batches == eight_fives().batches
@@ -1025,6 +1063,35 @@ test "a wrong number of results names the batch, and not its place in the list" 
   expect planned.restore_indexed(results_of(planned, [1, 0])) fails Mismatch.oversized_count(
     Counts { expected: 1, found: 0 }
   )
+}
+
+// Each pair is a batch's index, and how many results it gives.
+fn counted_results(counts: [(Int, Size)]) -> List<BatchResults<Int>> {
+  counts.map(((index, count)) => BatchResults { index, results: List.filled(count, 0) })
+}
+
+test "the lowest missing index is named, before any wrong count" {
+  expect eight_fives().restore_indexed(counted_results([(3, 1), (1, 2)])) fails BadIndex.missing(0)
+}
+
+// The message that restoring the eight fives fails with, if there's one oversized result as well.
+fn refusal_of(counts: [(Int, Size)]) -> Text? {
+  _ = eight_fives().restore_indexed(counted_results(counts), [0]) catch e { return "{e}" }
+  none
+}
+
+test "the lowest batch with a wrong count is named, before the oversized items" {
+  expect refusal_of([(3, 1), (2, 2), (1, 1), (0, 2)])
+    == "wrong number of results for batch 1: expected 2, found 1"
+  expect refusal_of([(3, 2), (2, 2), (1, 2), (0, 2)])
+    == "wrong number of results for oversized items: expected 0, found 1"
+}
+
+test "a plan with no batches restores its oversized items, and knows no index" {
+  planned = plan([11, 12], Settings { budget: 10, max_classes: 1 })
+  expect planned.batches == [] and planned.item_count == 2
+  expect planned.restore_indexed<Text>([], ["a", "b"]) == ["a", "b"]
+  expect planned.restore_indexed(counted_results([(0, 0)]), [1, 2]) fails BadIndex.unknown(0)
 }
 
 test "any plan's indexed results are restored exactly, in whatever order they arrive" {
