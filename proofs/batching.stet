@@ -8,12 +8,6 @@ spec fn holds_items(batch: Batch, lengths: [Int]) -> Bool {
   }
 }
 
-spec fn are_placed<T: Exact>(slots: [T?], positions: [Size], values: [T]) -> Bool {
-  values.size == positions.size and every at, position in positions {
-    position < slots.size and identical(slots[position], some(values[at]))
-  }
-}
-
 // The padding comes to the same whether it's added up batch by batch, or item by item.
 proof fn padding_adds_up(batches: [Batch], lengths: [Int], positions: [Size], choice: [Int]) {
   require every batch in batches { is_padded_right(batch, lengths, choice) }
