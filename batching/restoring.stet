@@ -28,17 +28,20 @@ pub fn Plan.restore<T: Owned>(
   take oversized_results: List<T> = [],
 ) -> List<T> fails Mismatch {
   claim never panics
-  claim succeeds
-    == (old results.size == @batches.size
-      and (every index, batch in @batches { (old results)[index].size == batch.positions.size })
-      and old oversized_results.size == @oversized.size)
-
-  // Each result ends up at its own item's position.
+  claim succeeds == counts_match(self, old results, old oversized_results)
   claim if succeeds {
-    result.size == @item_count
-      and (every index, batch in @batches { are_at(result, batch.positions, (old results)[index]) })
-      and are_at(result, @oversized, old oversized_results)
+    is_restored(result, self, old results, old oversized_results)
   }
+
+  @check_counts(results, oversized_results)
+  @in_item_order(results, oversized_results)
+}
+
+// Fails for the first count that's wrong: of the lists, of a batch's results, or of the oversized
+// items' results.
+fn Plan.check_counts<T: Owned>(self, results: [List<T>], oversized_results: [T]) fails Mismatch {
+  claim never panics
+  claim succeeds == counts_match(self, results, oversized_results)
 
   if results.size != @batches.size {
     fail :batch_count(Counts { expected: @batches.size, found: results.size })
@@ -52,6 +55,16 @@ pub fn Plan.restore<T: Owned>(
   if oversized_results.size != @oversized.size {
     fail :oversized_count(Counts { expected: @oversized.size, found: oversized_results.size })
   }
+}
+
+fn Plan.in_item_order<T: Owned>(
+  self,
+  take results: List<List<T>>,
+  take oversized_results: List<T>,
+) -> List<T> {
+  proved require counts_match(self, results, oversized_results)
+  claim never panics
+  claim is_restored(result, self, old results, old oversized_results)
 
   var slots: List<T?> = List.filled_by(@item_count, _ => none)
   for index, values in take results {
@@ -81,6 +94,19 @@ pub fn Plan.restore<T: Owned>(
   }
 
   restored
+}
+
+fn place<T: Owned>(edit slots: [T?], positions: [Size], take values: List<T>) {
+  proved require values.size == positions.size
+    and every position in positions { position < slots.size and positions.count_of(position) == 1 }
+  claim never panics
+  claim are_placed(slots, positions, old values)
+  claim every position in positions { slots[position] is not none }
+  claim every other in 0..slots.size {
+    positions.has(other) or identical(slots[other], (old slots)[other])
+  }
+
+  for at, value in take values { slots[positions[at]] = value }
 }
 
 // One batch's results, with that batch's index in `batches`.
@@ -163,20 +189,29 @@ fn in_index_order<T: Owned>(take indexed: List<BatchResults<T>>, count: Size) ->
   ordered
 }
 
-fn place<T: Owned>(edit slots: [T?], positions: [Size], take values: List<T>) {
-  proved require values.size == positions.size
-    and every position in positions { position < slots.size and positions.count_of(position) == 1 }
-  claim never panics
-  claim are_placed(slots, positions, old values)
-  claim every position in positions { slots[position] is not none }
-  claim every other in 0..slots.size {
-    positions.has(other) or identical(slots[other], (old slots)[other])
-  }
+// The claims above are written in terms of these definitions.
 
-  for at, value in take values { slots[positions[at]] = value }
+// Whether there's exactly one result for each item of each batch, and for each oversized item.
+spec fn counts_match<T: Exact>(planned: Plan, results: [List<T>], oversized_results: [T]) -> Bool {
+  results.size == planned.batches.size
+    and (every index, batch in planned.batches { results[index].size == batch.positions.size })
+    and oversized_results.size == planned.oversized.size
 }
 
-// The claims above are written in terms of these definitions.
+// Whether `restored` has each result at its own item's position, and nothing else.
+spec fn is_restored<T: Exact>(
+  restored: [T],
+  planned: Plan,
+  results: [List<T>],
+  oversized_results: [T],
+) -> Bool {
+  restored.size == planned.item_count
+    and results.size == planned.batches.size
+    and (every index, batch in planned.batches {
+      are_at(restored, batch.positions, results[index])
+    })
+    and are_at(restored, planned.oversized, oversized_results)
+}
 
 // Whether each index below `count` is given exactly once, and no other is.
 pub spec fn has_each_index<T: Owned>(indexed: [BatchResults<T>], count: Size) -> Bool {
@@ -191,6 +226,7 @@ pub spec fn are_at<T: Exact>(items: [T], positions: [Size], values: [T]) -> Bool
   }
 }
 
+// The same, of slots that may still be empty.
 spec fn are_placed<T: Exact>(slots: [T?], positions: [Size], values: [T]) -> Bool {
   values.size == positions.size and every at, position in positions {
     position < slots.size and identical(slots[position], some(values[at]))
