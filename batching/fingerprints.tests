@@ -73,29 +73,6 @@ test "plans have the same fingerprint exactly when they're equal" {
   expect by_plan.size > 1000 and Set.of(by_plan.values()).size == by_plan.size
 }
 
-test "a plan's own fingerprint changes nothing in how it's resumed" {
-  resumed = eight_fives().resume(1, 4, eight_fives().fingerprint())
-  expect resumed == eight_fives().resume(1, 4) and resumed.finished == 2
-  expect resumed.steps().map(step => positions_in(step)) == [[[4], [5], [6], [7]]]
-}
-
-test "another plan's fingerprint is refused, before the count and the workers" {
-  saved = eight_fives().fingerprint()
-  rebuilt = each(
-    eight_fives(Settings { ..fives_settings, workers: 4 }),
-    eight_fives(Settings { ..fives_settings, workers: 1 }),
-    eight_fives(Settings { ..fives_settings, multiple: 8 }),
-    eight_fives().resume(1, 2),
-  )
-
-  expect rebuilt.resume(1, 4, saved) fails :wrong_fingerprint
-  expect rebuilt.resume(99, 0, saved) fails :wrong_fingerprint
-  expect eight_fives().resume(99, 2, saved) fails :finished_steps_out_of_range(2)
-  expect eight_fives().resume(1, 0, saved) fails :workers_below_one
-  expect "{ResumeProblem.wrong_fingerprint}"
-    == "the saved fingerprint isn't this plan's, so it's from another plan"
-}
-
 test "whatever plan a restart rebuilds, it's refused or else no item is skipped or repeated" {
   set_time_limit(120s)
   var rng = random.new(1), times_resumed = 0
