@@ -4,6 +4,7 @@ pub module
 
 import sha256 { Sha256 }
 
+part batching/scheduling
 part batching/reading, batching/fingerprints, batching/resuming, batching/restoring
 part proofs/batching
 
@@ -228,65 +229,6 @@ pub fn plan(lengths: [Int], settings: Settings) -> Plan fails Problem {
     oversized,
     padding,
   }
-}
-
-// Batches the items at these positions, and puts the batches in the order that they'll run, after
-// `finished` others.
-fn schedule(
-  lengths: [Int],
-  positions: [Size],
-  padded_lengths: [Int],
-  budget: Int,
-  workers: Int,
-  shuffle: Shuffle?,
-  finished: Size,
-) -> List<Batch> {
-  proved require workers >= 1 and budget >= 1
-  proved require is_rising(padded_lengths) and every length in padded_lengths { length >= 0 }
-  proved require is_rising(positions) and are_held(lengths, positions, padded_lengths)
-  proved require every position in positions { padded(padded_lengths, lengths[position]) <= budget }
-  claim never panics
-  claim every position: Size { times_in(result, position) == positions.count_of(position) }
-  claim are_within(result, lengths, padded_lengths, budget)
-  claim are_classed(result, lengths, padded_lengths) and are_in_order(result)
-  claim is_filled(result, lengths, padded_lengths, budget, workers)
-  claim is_balanced(result, workers) and (shuffle is not none or is_costliest_first(result))
-
-  spec unshuffled = dealing.deal(
-    filling.fill(lengths, positions, padded_lengths, budget, budget),
-    lengths,
-    padded_lengths,
-    budget,
-    workers,
-  )
-  claim if shuffle is none {
-    identical(result, unshuffled)
-  } else {
-    have_same_steps(result, unshuffled, workers)
-  }
-
-  filled = filling.fill(lengths, positions, padded_lengths, max_cost: budget, max_items: budget)
-  spec filled_count = filled.size
-  dealt = dealing.deal(filled, lengths, padded_lengths, budget, workers)
-
-  prove every other: List<Batch> {
-    if are_within(other, lengths, padded_lengths, budget)
-        and dealing.have_same_items(other, dealt) {
-      filled_count <= other.size
-    }
-  } by {
-    filling.none_has_fewer(other, lengths, positions, padded_lengths, budget, budget)
-  }
-
-  prove is_filled(dealt, lengths, padded_lengths, budget, workers)
-
-  // Going from the costliest down is what makes each step's batches neighbors in cost.
-  proof dealing.sorted_steps_are_apart(dealt, workers)
-  some(draw) = shuffle else return dealt
-  var rng = draw.generator(finished)
-  shuffled = shuffling.shuffled(dealt, lengths, positions, padded_lengths, workers, edit rng)
-  proof shuffling.balance_is_kept(shuffled, dealt, workers, budget)
-  shuffled
 }
 
 // A shuffled plan has the unshuffled plan's padding, and its steps in some order.
