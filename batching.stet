@@ -1,12 +1,14 @@
 // Groups items of different lengths into batches that need little padding.
+//
+// This file says what a plan is, and what's true of every one. The calls are in its parts.
 
 pub module
 
-import sha256 { Sha256 }
-
-part batching/planning, batching/scheduling
-part batching/reading, batching/fingerprints, batching/resuming, batching/restoring
+part batching/planning, batching/scheduling, batching/reading
+part batching/fingerprints, batching/resuming, batching/restoring
 part proofs/batching
+
+import sha256 { Sha256 }
 
 import ./dealing {
   are_classed, are_steps_even, are_within, is_balanced, is_costliest_first, is_filled,

@@ -1,4 +1,9 @@
+// The helpers that the tests in batching/ share, and then the tests that check generated plans
+// against every rule.
+
 import random
+
+// Sample plans, and ways to look at a plan.
 
 const nine_lengths: List<Int> = [3, 10, 2, 10, 3, 9, 25, 8, 1]
 
@@ -24,6 +29,8 @@ fn step_shapes(planned: Plan) -> List<List<(Int, Int)>> {
   planned.steps()
     .map(step => step.map(batch => (batch.padded_length, Int(batch.positions.size))).sorted())
 }
+
+// Generated inputs.
 
 type Length = Int where it >= 0
 type Positive = Int where it >= 1
@@ -78,6 +85,8 @@ fn expect_uniform(plans: [Plan], count: Int) {
   mean = plans.size / count
   expect times.values().all(each => (each - mean).abs() <= 4 * mean.isqrt())
 }
+
+// The rules, checked without the definitions that the claims use.
 
 // Checks a plan against the rules in NOTES.md. Other tests check that the padding is the least.
 fn expect_rules(lengths: [Int], settings: Settings) {
@@ -198,27 +207,6 @@ fn expect_even_deal(planned: Plan) {
   expect loads.all(load => loads.all(other => load - other <= costliest))
 }
 
-test "any plan keeps the rules, with or without a shuffle and a multiple" (
-  lengths: List<Length>,
-  budget: Positive,
-  max_classes: Positive,
-  workers: Positive,
-  shuffle: Shuffle,
-  multiple: Positive,
-) {
-  settings = Settings { budget, max_classes, workers }
-  expect_rules(lengths, settings)
-  expect_rules(lengths, Settings { ..settings, shuffle })
-  expect_rules(lengths, Settings { ..settings, multiple })
-  expect_rules(lengths, Settings { ..settings, shuffle, multiple })
-}
-
-test "plans with many batches keep the rules" {
-  var rng = random.new(each(0..200))
-  lengths = draw_lengths(edit rng, count: 150, limit: 60)
-  expect_rules(lengths, draw_settings(edit rng, budget: 200, max_classes: 8, workers: 9))
-}
-
 // Resumes a plan once for each restart, which gives its workers and picks how many steps finished.
 fn expect_restarts(lengths: [Int], settings: Settings, restarts: [(Size, Positive)]) {
   var planned = plan(lengths, settings), ran = List<Batch>()
@@ -248,6 +236,29 @@ fn expect_dealt_afresh(resumed: Plan, settings: Settings) {
   )
   fresh = plan(lengths, Settings { ..settings, workers: resumed.workers, shuffle: none })
   expect_same_steps(resumed, fresh)
+}
+
+// Generated plans, against those rules.
+
+test "any plan keeps the rules, with or without a shuffle and a multiple" (
+  lengths: List<Length>,
+  budget: Positive,
+  max_classes: Positive,
+  workers: Positive,
+  shuffle: Shuffle,
+  multiple: Positive,
+) {
+  settings = Settings { budget, max_classes, workers }
+  expect_rules(lengths, settings)
+  expect_rules(lengths, Settings { ..settings, shuffle })
+  expect_rules(lengths, Settings { ..settings, multiple })
+  expect_rules(lengths, Settings { ..settings, shuffle, multiple })
+}
+
+test "plans with many batches keep the rules" {
+  var rng = random.new(each(0..200))
+  lengths = draw_lengths(edit rng, count: 150, limit: 60)
+  expect_rules(lengths, draw_settings(edit rng, budget: 200, max_classes: 8, workers: 9))
 }
 
 test "any plan keeps the rules through any restarts" (

@@ -71,6 +71,8 @@ test "any plan's indexed results are restored exactly, in whatever order they ar
     == List.filled_by(lengths.size, position => Size(position))
 }
 
+// Refusals.
+
 test "results that don't match the plan are refused" {
   planned = plan_of_four()
   expect planned.restore<Int>([[1, 4]], [2]) fails :batch_count(Counts { expected: 2, found: 1 })

@@ -119,6 +119,8 @@ test "a plan's own fingerprint changes nothing in how it's resumed" {
   expect resumed.steps().map(step => positions_in(step)) == [[[4], [5], [6], [7]]]
 }
 
+// Refusals.
+
 test "a bad count of steps is refused, and then a bad number of workers" {
   planned = plan_of_nine(1)
   count = each(-1, 4, Int.min_value(), Int.max_value())

@@ -157,7 +157,7 @@ test "mostly empty items are split as the plain version splits them" {
   expect_plain_costs(lengths, draw_unshuffled(edit rng, budget: 12, max_classes: 4, workers: 9))
 }
 
-// How they are shuffled.
+// How the batches are shuffled.
 
 test "a plan with no seed isn't shuffled" {
   planned = plan_of_nine(2)
