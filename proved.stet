@@ -1,35 +1,5 @@
-// A generic function is proved for the types that it's called with, and users don't get the tests
-// or the demos. So these calls are what lets them confirm the proofs for Int and Text results.
-import ./batching { BatchResults, Plan }
+// Stet looks for a file of this name. It ships it to the package's users, and proves it along with
+// the modules that it imports.
 
-pub fn restore_ints(
-  plan: Plan,
-  take results: List<List<Int>>,
-  take oversized: List<Int>,
-) -> List<Int> {
-  plan.restore(results, oversized)
-}
-
-pub fn restore_texts(
-  plan: Plan,
-  take results: List<List<Text>>,
-  take oversized: List<Text>,
-) -> List<Text> {
-  plan.restore(results, oversized)
-}
-
-pub fn restore_indexed_ints(
-  plan: Plan,
-  take indexed: List<BatchResults<Int>>,
-  take oversized: List<Int>,
-) -> List<Int> {
-  plan.restore_indexed(indexed, oversized)
-}
-
-pub fn restore_indexed_texts(
-  plan: Plan,
-  take indexed: List<BatchResults<Text>>,
-  take oversized: List<Text>,
-) -> List<Text> {
-  plan.restore_indexed(indexed, oversized)
-}
+import ./batching
+import ./result_types
