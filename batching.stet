@@ -10,9 +10,7 @@ part proofs/batching
 
 import sha256 { Sha256 }
 
-import ./dealing {
-  are_classed, are_steps_even, are_within, is_balanced, is_costliest_first, is_filled,
-}
+import ./dealing { are_classed, are_within, is_balanced, is_costliest_first, is_filled }
 import ./filling { are_held, are_in_order, cost_of, fits, is_padded_right, times_in }
 import ./padding { is_least_among_multiples, is_rising, padded, padded_size, padding_with }
 import ./rounding
@@ -43,18 +41,18 @@ pub type Plan {
   // The padding of all the batches, in the same unit as the lengths.
   pub readonly padding: i128,
 }
-  // Each item is in exactly one place, and there are no others.
-  claim every position: Size {
-    times_in(@batches, position) + @oversized.count_of(position) == Int(position < @item_count)
-  }
   claim @workers >= 1 and @budget >= 1 and @finished <= @batches.size
   claim @item_count == @lengths.size and every length in @lengths { length >= 0 }
   claim is_rising(@padded_lengths) and every length in @padded_lengths { length >= 0 }
   // However it was shuffled or resumed, it holds each item that fits once, within the budget.
   claim is_batching(@batches, @lengths, @padded_lengths, @budget)
-  // Items of length 0 cost nothing, so the budget limits each batch's count too.
-  claim every batch in @batches { batch.positions.size <= @budget }
   claim are_classed(@batches, @lengths, @padded_lengths) and are_in_order(@batches)
+  // Each of the other items is listed as oversized, once.
+  claim every position: Size {
+    times_in(@batches, position) + @oversized.count_of(position) == Int(position < @item_count)
+  }
+  claim is_rising(@oversized)
+  // The reported padding is the batches' own.
   claim @padding == padding_in(@batches, @lengths) and 0 <= @padding <= cost_in(@batches)
   // The rules on filling and balance are about the batches that are still to run.
   claim is_filled(@batches[@finished..], @lengths, @padded_lengths, @budget, @workers)

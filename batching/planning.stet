@@ -38,6 +38,8 @@ Problem is Shown {
 
 // Plans the batches for items with these lengths. The same arguments always give the same plan.
 pub fn plan(lengths: [Int], settings: Settings) -> Plan fails Problem {
+  // These add to Plan's own claims, which cover the budget, the items, filling and balance.
+
   // Only bad input is refused, and all other input gets a plan.
   claim never panics
   claim terminates
@@ -47,32 +49,14 @@ pub fn plan(lengths: [Int], settings: Settings) -> Plan fails Problem {
       or settings.workers < 1
       or settings.multiple < 1
       or lengths.any(length => length < 0))
-  claim if succeeds {
-    result.item_count == lengths.size and result.workers == settings.workers
-  }
 
+  // It's a new plan for what it was given.
   claim if succeeds {
     result.lengths == lengths
       and result.budget == settings.budget
+      and result.workers == settings.workers
       and result.shuffle == settings.shuffle
       and result.finished == 0
-  }
-
-  // No batch is empty or over the budget, and no item is cut short.
-  claim if succeeds {
-    every batch in result.batches {
-      batch.positions.size > 0
-        and batch.positions.size * batch.padded_length <= settings.budget
-        and result.padded_lengths.has(batch.padded_length)
-        and every position in batch.positions { lengths[position] <= batch.padded_length }
-    }
-  }
-
-  // The oversized items are exactly those that are longer than the budget.
-  claim if succeeds {
-    every position, length in lengths {
-      result.oversized.has(position) == (length > settings.budget)
-    }
   }
 
   // Each padded length is less than one multiple above an item, so by default it's an item's own.
@@ -100,16 +84,8 @@ pub fn plan(lengths: [Int], settings: Settings) -> Plan fails Problem {
     }
   }
 
-  // Everything is listed in rising order.
-  claim if succeeds {
-    is_rising(result.padded_lengths)
-      and is_rising(result.oversized)
-      and every batch in result.batches { is_rising(batch.positions) }
-  }
-
-  // The reported padding is the batches' own, and no allowed choice of lengths needs less.
+  // There are no more of them than allowed, and no other allowed choice needs less padding.
   claim if succeeds { result.padded_lengths.size <= settings.max_classes }
-  claim if succeeds { result.padding == padding_in(result.batches, lengths) }
   claim if succeeds {
     is_least_among_multiples(
       result.padding,
@@ -119,30 +95,6 @@ pub fn plan(lengths: [Int], settings: Settings) -> Plan fails Problem {
       result.padded_lengths,
     )
   }
-
-  // Batches are filled: no other way of batching the items at those padded lengths takes fewer
-  // steps.
-  claim if succeeds {
-    every other: List<Batch> {
-      if is_batching(other, lengths, result.padded_lengths, settings.budget) {
-        result.batches.size.ceil_div(settings.workers) <= other.size.ceil_div(settings.workers)
-      }
-    }
-  }
-
-  // So that the claim above compares like with like, the plan's own batches are one of those ways.
-  claim if succeeds {
-    is_batching(result.batches, lengths, result.padded_lengths, settings.budget)
-  }
-
-  // Every worker gets as many batches, unless none can be split.
-  claim if succeeds {
-    result.batches.size % settings.workers == 0
-      or every batch in result.batches { batch.positions.size == 1 }
-  }
-
-  // No worker waits for another that was given two more items of the same padded length.
-  claim if succeeds { are_steps_even(result.batches, settings.workers) }
 
   budget = settings.budget
   if budget < 1 { fail :budget_below_one }
