@@ -10,8 +10,11 @@ part proofs/batching
 
 import sha256 { Sha256 }
 
-import ./dealing { are_classed, are_within, is_balanced, is_costliest_first, is_filled }
-import ./filling { are_held, are_in_order, cost_of, fits, is_padded_right, times_in }
+import ./dealing { is_balanced, is_costliest_first, is_filled }
+import ./filling {
+  Limits, are_at_chosen_lengths, are_held, are_in_order, are_padded_right, are_within, cost_of,
+  has_int_cost, is_padded_right, limits_of, times_in,
+}
 import ./padding { is_least_among_multiples, is_rising, padded, padded_size, padding_with }
 import ./rounding
 import ./shuffling { have_same_steps }
@@ -46,7 +49,7 @@ pub type Plan {
   claim is_rising(@padded_lengths) and every length in @padded_lengths { length >= 0 }
   // However it was shuffled or resumed, it holds each item that fits once, within the budget.
   claim is_batching(@batches, @lengths, @padded_lengths, @budget)
-  claim are_classed(@batches, @lengths, @padded_lengths) and are_in_order(@batches)
+  claim are_at_chosen_lengths(@batches, @lengths, @padded_lengths) and are_in_order(@batches)
   // Each of the other items is listed as oversized, once.
   claim every position: Size {
     times_in(@batches, position) + @oversized.count_of(position) == Int(position < @item_count)
@@ -55,7 +58,7 @@ pub type Plan {
   // The reported padding is the batches' own.
   claim @padding == padding_in(@batches, @lengths) and 0 <= @padding <= cost_in(@batches)
   // The rules on filling and balance are about the batches that are still to run.
-  claim is_filled(@batches[@finished..], @lengths, @padded_lengths, @budget, @workers)
+  claim is_filled(@batches[@finished..], @lengths, @padded_lengths, limits_of(@budget), @workers)
   claim is_balanced(@batches[@finished..], @workers)
   claim @shuffle is not none or is_costliest_first(@batches[@finished..])
 
@@ -70,7 +73,9 @@ pub spec fn is_batching(
   budget: Int,
 ) -> Bool {
   (every batch in batches {
-    fits(batch, budget) and is_padded_right(batch, lengths, padded_lengths)
+    0 < batch.positions.size <= budget
+      and 0 <= cost_of(batch) <= budget
+      and is_padded_right(batch, lengths, padded_lengths)
   })
     and every position: Size {
       times_in(batches, position) == Int(position < lengths.size and lengths[position] <= budget)

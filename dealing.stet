@@ -4,7 +4,8 @@
 part proofs/dealing
 
 import ./filling {
-  Batch, are_even, are_in_order, cost_of, fits, is_padded_right, is_within, items_in, times_in,
+  Batch, Limits, are_at_chosen_lengths, are_even, are_in_order, are_padded_right, are_within,
+  cost_of, has_int_cost, items_in, times_in,
 }
 import ./padding { is_rising }
 
@@ -14,13 +15,13 @@ pub fn deal(
   take batches: List<Batch>,
   lengths: [Int],
   padded_lengths: [Int],
-  max_items: Int,
+  limits: Limits,
   workers: Int,
 ) -> List<Batch> {
   require workers >= 1
-  proved require every batch in batches { batch.positions.size <= max_items }
+  proved require are_within(batches, limits)
   proved require is_rising(padded_lengths) and every length in padded_lengths { length >= 0 }
-  proved require are_classed(batches, lengths, padded_lengths)
+  proved require are_at_chosen_lengths(batches, lengths, padded_lengths)
   proved require are_even(batches) and are_in_order(batches)
   proved require items_in(batches) <= Int.max_value()
   proved require every position: Size { times_in(batches, position) <= 1 }
@@ -28,8 +29,8 @@ pub fn deal(
   claim is_costliest_first(result) and are_steps_even(result, workers)
   claim result.size.ceil_div(workers) == (old batches.size).ceil_div(workers)
   claim result.size % workers == 0 or every batch in result { batch.positions.size == 1 }
-  claim are_classed(result, lengths, padded_lengths) and are_in_order(result)
-  claim every batch in result { batch.positions.size <= max_items }
+  claim are_at_chosen_lengths(result, lengths, padded_lengths) and are_in_order(result)
+  claim are_within(result, limits)
   claim every batch in result {
     any earlier in old batches { cost_of(batch) <= cost_of(earlier) }
   }
@@ -43,7 +44,16 @@ pub fn deal(
   if idle == 0 { return dealt }
 
   last = dealt.split_off(first_to_refill(dealt, workers, idle))
-  dealt.append(costliest_first(refill(last, lengths, padded_lengths, max_items, idle)))
+  refilled = refill(last, lengths, padded_lengths, limits, idle)
+
+  // Workers only stay idle if every batch was refilled. Without these steps, the proof is slow.
+  prove (dealt.size + last.size + idle) % workers == 0
+  prove dealt.size == 0 or spare_in(last) >= idle
+  prove spare_in(last) == items_in(last) - last.size
+  prove (dealt.size + refilled.size) % workers == 0
+    or (dealt.size == 0 and every batch in refilled { batch.positions.size == 1 })
+
+  dealt.append(costliest_first(refilled))
   dealt
 }
 
@@ -80,32 +90,34 @@ fn refill(
   batches: [Batch],
   lengths: [Int],
   padded_lengths: [Int],
-  max_items: Int,
+  limits: Limits,
   extra: Int,
 ) -> List<Batch> {
-  proved require every batch in batches { batch.positions.size <= max_items }
+  proved require are_within(batches, limits)
   proved require batches.size > 0 and is_costliest_first(batches) and extra >= 0
   proved require is_rising(padded_lengths) and every length in padded_lengths { length >= 0 }
-  proved require are_classed(batches, lengths, padded_lengths)
+  proved require are_at_chosen_lengths(batches, lengths, padded_lengths)
   proved require batches.size + extra <= Int.max_value()
   proved require every position: Size { times_in(batches, position) <= 1 }
   claim never panics
   claim result.size == min(batches.size + extra, items_in(batches))
   claim items_in(result) == items_in(batches)
-  claim are_classed(result, lengths, padded_lengths) and are_even(result) and are_in_order(result)
-  claim every batch in result { is_within(batch, cost_of(batches[0]), max_items) }
+  claim are_at_chosen_lengths(result, lengths, padded_lengths)
+    and are_even(result)
+    and are_in_order(result)
+  claim are_within(result, limits)
+    and every batch in result { cost_of(batch) <= cost_of(batches[0]) }
   claim every position: Size { times_in(result, position) == times_in(batches, position) }
 
   positions = positions_of(batches)
-  prove fits(batches[0], Int.max_value())
-  ceiling = batches[0].cost()
-  prove every batch in batches {
-    is_within(batch, ceiling, max_items) and batch.padded_length <= ceiling
-  }
+  prove has_int_cost(batches[0])
+  lowered = Limits { ..limits, max_cost: batches[0].cost() }
+  prove are_within(batches, lowered)
+    and every batch in batches { batch.padded_length <= lowered.max_cost }
 
-  proof filling.none_has_fewer(batches, lengths, positions, padded_lengths, ceiling, max_items)
+  proof filling.none_has_fewer(batches, lengths, positions, padded_lengths, lowered)
   prove batches.size <= items_in(batches) == positions.size
-  filling.fill(lengths, positions, padded_lengths, ceiling, max_items, batches.size + extra)
+  filling.fill(lengths, positions, padded_lengths, lowered, batches.size + extra)
 }
 
 // The positions of all their items, in rising order.
@@ -123,7 +135,7 @@ pub fn positions_of(batches: [Batch]) -> List<Size> {
 }
 
 fn costliest_first(take batches: List<Batch>) -> List<Batch> {
-  proved require every batch in batches { fits(batch, Int.max_value()) }
+  proved require every batch in batches { has_int_cost(batch) }
   claim is_costliest_first(result) and is_permutation(result, old batches)
 
   batches.sort_by_int(batch => -batch.cost())
@@ -141,25 +153,15 @@ pub spec fn is_filled(
   batches: [Batch],
   lengths: [Int],
   padded_lengths: [Int],
-  budget: Int,
+  limits: Limits,
   workers: Int,
 ) -> Bool {
   workers >= 1 and every other: List<Batch> {
-    if are_within(other, lengths, padded_lengths, budget) and have_same_items(other, batches) {
+    if are_within(other, limits)
+        and are_padded_right(other, lengths, padded_lengths)
+        and have_same_items(other, batches) {
       batches.size.ceil_div(workers) <= other.size.ceil_div(workers)
     }
-  }
-}
-
-// Whether each batch keeps to the budget, at the shortest padded length that holds its items.
-pub spec fn are_within(
-  batches: [Batch],
-  lengths: [Int],
-  padded_lengths: [Int],
-  budget: Int,
-) -> Bool {
-  every batch in batches {
-    fits(batch, budget) and is_padded_right(batch, lengths, padded_lengths)
   }
 }
 
@@ -206,15 +208,6 @@ pub spec fn are_steps_even(batches: [Batch], workers: Int) -> Bool {
         batches[one].positions.size <= batches[other].positions.size + 1
       }
     }
-  }
-}
-
-// Whether each batch has items, and is at the padded length that they were given.
-pub spec fn are_classed(batches: [Batch], lengths: [Int], padded_lengths: [Int]) -> Bool {
-  every batch in batches {
-    fits(batch, Int.max_value())
-      and padded_lengths.has(batch.padded_length)
-      and is_padded_right(batch, lengths, padded_lengths)
   }
 }
 

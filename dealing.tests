@@ -5,8 +5,9 @@ fn dealt_costs(groups: [(Size, Int)], workers: Int) -> List<Int> {
   lengths = groups.flat_map(((count, length)) => List.filled(count, length))
   padded_lengths = Set.of(lengths).keys().sorted()
   positions = List.filled_by(lengths.size, position => Size(position))
-  batches = filling.fill(lengths, positions, padded_lengths, max_cost: 60, max_items: 60)
-  deal(batches, lengths, padded_lengths, 60, workers).map(batch => batch.cost())
+  limits = filling.limits_of(60)
+  batches = filling.fill(lengths, positions, padded_lengths, limits)
+  deal(batches, lengths, padded_lengths, limits, workers).map(batch => batch.cost())
 }
 
 test "the last step is split, and not the costlier ones before it" {

@@ -18,65 +18,66 @@ pub fn Batch.cost(self) -> Int {
   @positions.size * @padded_length
 }
 
+// The most that a batch may cost, and the most items that it may hold. Both start as the budget,
+// and the count only matters for items of length 0, which cost nothing. They differ only when
+// dealing refills the last step. That lowers the cost to the step's own, but not the count, or the
+// empty items that had shared a batch might no longer fit in one.
+pub data Limits { max_cost: Int, max_items: Int }
+
+const no_limits = Limits { max_cost: Int.max_value(), max_items: Int.max_value() }
+
+pub fn limits_of(budget: Int) -> Limits {
+  claim result.max_cost == budget and result.max_items == budget
+
+  Limits { max_cost: budget, max_items: budget }
+}
+
 // Puts each item at one of `positions` in the shortest class that holds it, and splits the classes
-// evenly into the fewest batches that keep to both limits. If more are `wanted`, it makes that
+// evenly into the fewest batches that keep to the limits. If more are `wanted`, it makes that
 // many, or one for each item.
 pub fn fill(
   lengths: [Int],
   positions: [Size],
   padded_lengths: [Int],
-  max_cost: Int,
-  max_items: Int,
+  limits: Limits,
   wanted: Int = 0,
 ) -> List<Batch> {
   proved require is_rising(padded_lengths) and every length in padded_lengths { length >= 0 }
   proved require are_held(lengths, positions, padded_lengths) and wanted >= 0
-  proved require max_cost >= 0 and max_items >= 1
+  proved require limits.max_cost >= 0 and limits.max_items >= 1
   proved require every position in positions {
-    padded(padded_lengths, lengths[position]) <= max_cost
+    padded(padded_lengths, lengths[position]) <= limits.max_cost
   }
 
   claim never panics
-  claim every batch in result {
-    is_within(batch, max_cost, max_items)
-      and padded_lengths.has(batch.padded_length)
-      and is_padded_right(batch, lengths, padded_lengths)
-  }
-
+  claim are_within(result, limits) and are_at_chosen_lengths(result, lengths, padded_lengths)
   claim every position: Size { times_in(result, position) == positions.count_of(position) }
   claim if is_rising(positions) { are_in_order(result) }
   claim are_even(result)
-  claim result.size == max(
-    batches_needed(lengths, positions, padded_lengths, max_cost, max_items),
-    min(wanted, positions.size),
-  )
+  claim result.size
+    == max(batches_needed(lengths, positions, padded_lengths, limits), min(wanted, positions.size))
   claim items_in(result) == positions.size by { items_add_up(result, positions) }
 
   classes = group(lengths, positions, padded_lengths)
   proof items_add_up(classes, positions)
   prove every class in classes {
-    class.positions.size == 0 or 0 <= class.padded_length <= max_cost
+    class.positions.size == 0 or 0 <= class.padded_length <= limits.max_cost
   } by {
     prove class.positions.size == 0 or times_in(classes, class.positions[0]) > 0
   }
 
-  fewest = classes.map(class => fewest_parts(class, max_cost, max_items))
+  fewest = classes.map(class => fewest_parts(class, limits))
   prove fewest == padded_lengths.map(
-    length => parts_needed(
-      class_size(lengths, positions, padded_lengths, length),
-      length,
-      max_cost,
-      max_items,
-    )
+    length => parts_needed(class_size(lengths, positions, padded_lengths, length), length, limits)
   )
-  prove every index, class in classes { can_fit(class, fewest[index], max_cost, max_items) }
+  prove every index, class in classes { can_split_within(class, fewest[index], limits) }
   counts = part_counts(classes, fewest, wanted)
-  prove every index, class in classes { can_fit(class, counts[index], max_cost, max_items) } by {
-    more_parts_fit(class, fewest[index], counts[index], max_cost, max_items)
+  prove every index, class in classes { can_split_within(class, counts[index], limits) } by {
+    more_parts_stay_within(class, fewest[index], counts[index], limits)
   }
 
   parts = split_all(classes, counts)
-  proof parts_fit(parts, classes, counts, max_cost, max_items)
+  proof parts_are_within(parts, classes, counts, limits)
   proof parts_are_even(parts, classes, counts)
   parts
 }
@@ -115,17 +116,17 @@ fn group(lengths: [Int], positions: [Size], padded_lengths: [Int]) -> List<Batch
   classes
 }
 
-fn fewest_parts(class: Batch, max_cost: Int, max_items: Int) -> Size {
-  proved require class.positions.size == 0 or 0 <= class.padded_length <= max_cost
-  proved require max_items >= 1
-  claim can_fit(class, result, max_cost, max_items)
-  claim result == parts_needed(class.positions.size, class.padded_length, max_cost, max_items)
+fn fewest_parts(class: Batch, limits: Limits) -> Size {
+  proved require class.positions.size == 0 or 0 <= class.padded_length <= limits.max_cost
+  proved require limits.max_items >= 1
+  claim can_split_within(class, result, limits)
+  claim result == parts_needed(class.positions.size, class.padded_length, limits)
 
   if class.positions.is_empty() { return 0 }
 
   // Items of length 0 cost nothing, so only their count limits them.
-  if class.padded_length == 0 { return class.positions.size.ceil_div(max_items) }
-  class.positions.size.ceil_div(min(max_cost / class.padded_length, max_items))
+  if class.padded_length == 0 { return class.positions.size.ceil_div(limits.max_items) }
+  class.positions.size.ceil_div(min(limits.max_cost / class.padded_length, limits.max_items))
 }
 
 // Returns how many parts to split each class into, starting from the fewest that it needs. Each
@@ -133,9 +134,7 @@ fn fewest_parts(class: Batch, max_cost: Int, max_items: Int) -> Size {
 fn part_counts(classes: [Batch], fewest: [Size], wanted: Int) -> List<Size> {
   proved require wanted >= 0 and fewest.size == classes.size
   proved require items_in(classes) <= Int.max_value()
-  proved require every index, class in classes {
-    can_fit(class, fewest[index], Int.max_value(), Int.max_value())
-  }
+  proved require every index, class in classes { can_split_within(class, fewest[index], no_limits) }
 
   claim never panics
   claim result.size == classes.size and every index, class in classes {
@@ -243,17 +242,34 @@ pub spec fn items_in(batches: [Batch]) -> Int { batches.sum(batch => batch.posit
 
 pub spec fn cost_of(batch: Batch) -> Int { batch.positions.size * batch.padded_length }
 
-// The budget limits both a batch's cost and its number of items.
-pub spec fn fits(batch: Batch, budget: Int) -> Bool { is_within(batch, budget, budget) }
+// Whether an Int can hold its cost, so that `cost` doesn't overflow. Any limits see to that.
+pub spec fn has_int_cost(batch: Batch) -> Bool { 0 <= cost_of(batch) <= Int.max_value() }
 
-pub spec fn is_within(batch: Batch, max_cost: Int, max_items: Int) -> Bool {
-  0 < batch.positions.size <= max_items and 0 <= cost_of(batch) <= max_cost
+// Whether it has at least one item, and keeps to both limits.
+pub spec fn is_within(batch: Batch, limits: Limits) -> Bool {
+  0 < batch.positions.size <= limits.max_items and 0 <= cost_of(batch) <= limits.max_cost
+}
+
+pub spec fn are_within(batches: [Batch], limits: Limits) -> Bool {
+  every batch in batches { is_within(batch, limits) }
 }
 
 // Whether its padded length is the shortest of the chosen ones that holds each of its items.
 pub spec fn is_padded_right(batch: Batch, lengths: [Int], padded_lengths: [Int]) -> Bool {
   every position in batch.positions {
     position < lengths.size and batch.padded_length == padded(padded_lengths, lengths[position])
+  }
+}
+
+pub spec fn are_padded_right(batches: [Batch], lengths: [Int], padded_lengths: [Int]) -> Bool {
+  every batch in batches { is_padded_right(batch, lengths, padded_lengths) }
+}
+
+// Whether they're padded right, and each padded length is a chosen one. That says more, since an
+// item that no chosen length holds is padded right at its own.
+pub spec fn are_at_chosen_lengths(batches: [Batch], lengths: [Int], padded_lengths: [Int]) -> Bool {
+  every batch in batches {
+    is_padded_right(batch, lengths, padded_lengths) and padded_lengths.has(batch.padded_length)
   }
 }
 
@@ -275,11 +291,13 @@ spec fn can_split(batch: Batch, part_count: Int) -> Bool {
 }
 
 // Whether it can be split evenly into that many parts, each within the limits.
-spec fn can_fit(class: Batch, part_count: Int, max_cost: Int, max_items: Int) -> Bool {
+spec fn can_split_within(class: Batch, part_count: Int, limits: Limits) -> Bool {
   can_split(class, part_count)
     and (part_count == 0
-      or (class.positions.size.ceil_div(part_count) <= max_items
-        and 0 <= class.positions.size.ceil_div(part_count) * class.padded_length <= max_cost))
+      or (class.positions.size.ceil_div(part_count) <= limits.max_items
+        and 0
+          <= class.positions.size.ceil_div(part_count) * class.padded_length
+          <= limits.max_cost))
 }
 
 // Whether those with the same padded length differ by at most one item.

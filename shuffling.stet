@@ -5,8 +5,11 @@ import random
 
 part proofs/shuffling
 
-import ./dealing { are_classed }
-import ./filling { Batch, are_held, are_in_order, class_size, fits, is_padded_right, times_in }
+import ./dealing
+import ./filling {
+  Batch, Limits, are_at_chosen_lengths, are_held, are_in_order, are_within, class_size,
+  is_padded_right, times_in,
+}
 import ./padding { is_rising, padded }
 
 // Names one of the ways to shuffle a plan. Both can be any number.
@@ -44,7 +47,7 @@ pub fn shuffled(
   edit rng: random.Rng,
 ) -> List<Batch> {
   proved require workers >= 1 and is_rising(padded_lengths) and is_rising(positions)
-  proved require are_classed(batches, lengths, padded_lengths)
+  proved require are_at_chosen_lengths(batches, lengths, padded_lengths)
   proved require are_held(lengths, positions, padded_lengths)
   proved require every position: Size {
     times_in(batches, position) == positions.count_of(position)
@@ -52,7 +55,7 @@ pub fn shuffled(
 
   claim never panics
   claim have_same_steps(result, batches, workers)
-  claim are_classed(result, lengths, padded_lengths) and are_in_order(result)
+  claim are_at_chosen_lengths(result, lengths, padded_lengths) and are_in_order(result)
   claim every position: Size { times_in(result, position) == positions.count_of(position) }
 
   order = draw_order(batches.size, workers, edit rng)

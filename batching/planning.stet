@@ -106,8 +106,9 @@ pub fn plan(lengths: [Int], settings: Settings) -> Plan fails Problem {
   (fitting, oversized) = separate(lengths, budget)
   fitting_lengths = fitting.map(position => lengths[position])
   padded_lengths = rounding.choose(fitting_lengths, settings.max_classes, settings.multiple, budget)
+  limits = limits_of(budget)
   batches =
-    schedule(lengths, fitting, padded_lengths, budget, settings.workers, settings.shuffle, 0)
+    schedule(lengths, fitting, padded_lengths, limits, settings.workers, settings.shuffle, 0)
 
   proof padding_adds_up(batches, lengths, fitting, padded_lengths)
   proof classes_are_used(batches, lengths, fitting, padded_lengths)
@@ -166,9 +167,7 @@ fn separate(lengths: [Int], budget: Int) -> (List<Size>, List<Size>) {
 }
 
 fn padding_of(batches: [Batch], lengths: [Int]) -> i128 {
-  proved require every batch in batches {
-    fits(batch, Int.max_value()) and holds_items(batch, lengths)
-  }
+  proved require every batch in batches { has_int_cost(batch) and holds_items(batch, lengths) }
 
   claim never panics
   claim result == padding_in(batches, lengths) and 0 <= result <= cost_in(batches)

@@ -64,18 +64,19 @@ pub fn Plan.resume(self, finished_steps: Int, workers: Int, fingerprint: Int? = 
   // The last step may be short.
   newly_finished = min(finished_steps * @workers, left)
   finished = @finished + newly_finished
+  limits = limits_of(@budget)
   if workers == @workers {
     spec rest = @batches[@finished..]
     proof dealing.rest_is_balanced(rest, workers, finished_steps, newly_finished)
     proof dealing.rest_is_filled(
-      rest, @lengths, @padded_lengths, @budget, workers, finished_steps, newly_finished,
+      rest, @lengths, @padded_lengths, limits, workers, finished_steps, newly_finished,
     )
     return Plan { ..copy self, finished }
   }
 
   positions = dealing.positions_of(@batches[finished..])
-  proof items_are_held(@batches[finished..], @lengths, positions, @padded_lengths, @budget)
-  rest = schedule(@lengths, positions, @padded_lengths, @budget, workers, @shuffle, finished)
+  proof items_are_held(@batches[finished..], @lengths, positions, @padded_lengths, limits)
+  rest = schedule(@lengths, positions, @padded_lengths, limits, workers, @shuffle, finished)
   var batches = copy @batches[..finished]
   batches.append(rest)
   prove is_batching(batches, @lengths, @padded_lengths, @budget)

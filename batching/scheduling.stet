@@ -8,27 +8,30 @@ fn schedule(
   lengths: [Int],
   positions: [Size],
   padded_lengths: [Int],
-  budget: Int,
+  limits: Limits,
   workers: Int,
   shuffle: Shuffle?,
   finished: Size,
 ) -> List<Batch> {
-  proved require workers >= 1 and budget >= 1
+  proved require workers >= 1 and limits.max_cost >= 0 and limits.max_items >= 1
   proved require is_rising(padded_lengths) and every length in padded_lengths { length >= 0 }
   proved require is_rising(positions) and are_held(lengths, positions, padded_lengths)
-  proved require every position in positions { padded(padded_lengths, lengths[position]) <= budget }
+  proved require every position in positions {
+    padded(padded_lengths, lengths[position]) <= limits.max_cost
+  }
+
   claim never panics
   claim every position: Size { times_in(result, position) == positions.count_of(position) }
-  claim are_within(result, lengths, padded_lengths, budget)
-  claim are_classed(result, lengths, padded_lengths) and are_in_order(result)
-  claim is_filled(result, lengths, padded_lengths, budget, workers)
+  claim are_within(result, limits)
+  claim are_at_chosen_lengths(result, lengths, padded_lengths) and are_in_order(result)
+  claim is_filled(result, lengths, padded_lengths, limits, workers)
   claim is_balanced(result, workers) and (shuffle is not none or is_costliest_first(result))
 
   spec unshuffled = dealing.deal(
-    filling.fill(lengths, positions, padded_lengths, budget, budget),
+    filling.fill(lengths, positions, padded_lengths, limits),
     lengths,
     padded_lengths,
-    budget,
+    limits,
     workers,
   )
   claim if shuffle is none {
@@ -37,26 +40,27 @@ fn schedule(
     have_same_steps(result, unshuffled, workers)
   }
 
-  filled = filling.fill(lengths, positions, padded_lengths, max_cost: budget, max_items: budget)
+  filled = filling.fill(lengths, positions, padded_lengths, limits)
   spec filled_count = filled.size
-  dealt = dealing.deal(filled, lengths, padded_lengths, budget, workers)
+  dealt = dealing.deal(filled, lengths, padded_lengths, limits, workers)
 
   prove every other: List<Batch> {
-    if are_within(other, lengths, padded_lengths, budget)
+    if are_within(other, limits)
+        and are_padded_right(other, lengths, padded_lengths)
         and dealing.have_same_items(other, dealt) {
       filled_count <= other.size
     }
   } by {
-    filling.none_has_fewer(other, lengths, positions, padded_lengths, budget, budget)
+    filling.none_has_fewer(other, lengths, positions, padded_lengths, limits)
   }
 
-  prove is_filled(dealt, lengths, padded_lengths, budget, workers)
+  prove is_filled(dealt, lengths, padded_lengths, limits, workers)
 
   // Going from the costliest down is what makes each step's batches neighbors in cost.
   proof dealing.sorted_steps_are_apart(dealt, workers)
   some(draw) = shuffle else return dealt
   var rng = draw.generator(finished)
   shuffled = shuffling.shuffled(dealt, lengths, positions, padded_lengths, workers, edit rng)
-  proof shuffling.balance_is_kept(shuffled, dealt, workers, budget)
+  proof shuffling.balance_is_kept(shuffled, dealt, workers, limits)
   shuffled
 }

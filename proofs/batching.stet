@@ -10,7 +10,7 @@ spec fn holds_items(batch: Batch, lengths: [Int]) -> Bool {
 
 // The padding comes to the same whether it's added up batch by batch, or item by item.
 proof fn padding_adds_up(batches: [Batch], lengths: [Int], positions: [Size], choice: [Int]) {
-  require every batch in batches { is_padded_right(batch, lengths, choice) }
+  require are_padded_right(batches, lengths, choice)
   require every position: Size { times_in(batches, position) == positions.count_of(position) }
   require every position in positions { position < lengths.size }
   claim padding_in(batches, lengths)
@@ -28,7 +28,7 @@ spec fn padding_at(lengths: [Int], choice: [Int], position: Size) -> Int {
 }
 
 proof fn joins(batches: [Batch], lengths: [Int], choice: [Int]) {
-  require every batch in batches { is_padded_right(batch, lengths, choice) }
+  require are_padded_right(batches, lengths, choice)
 
   spec joined = batches.flat_map(batch => batch.positions)
   claim padding_in(batches, lengths)
@@ -39,7 +39,7 @@ proof fn joins(batches: [Batch], lengths: [Int], choice: [Int]) {
 
 // If an item is padded to a length, then its batch has that length.
 proof fn classes_are_used(batches: [Batch], lengths: [Int], positions: [Size], choice: [Int]) {
-  require every batch in batches { is_padded_right(batch, lengths, choice) }
+  require are_padded_right(batches, lengths, choice)
   require every position: Size { times_in(batches, position) == positions.count_of(position) }
   require every position in positions { position < lengths.size }
   require every chosen in choice {
@@ -66,8 +66,8 @@ proof fn steps_are_full(batches: [Batch], workers: Int) {
 
 // Any two batchings of the same items have the same padding and the same cost.
 proof fn totals_are_equal(batches: [Batch], others: [Batch], lengths: [Int], choice: [Int]) {
-  require every batch in batches { is_padded_right(batch, lengths, choice) }
-  require every batch in others { is_padded_right(batch, lengths, choice) }
+  require are_padded_right(batches, lengths, choice)
+  require are_padded_right(others, lengths, choice)
   require dealing.have_same_items(batches, others)
   claim padding_in(batches, lengths) == padding_in(others, lengths)
   claim cost_in(batches) == cost_in(others)
@@ -85,7 +85,7 @@ proof fn totals_are_equal(batches: [Batch], others: [Batch], lengths: [Int], cho
 }
 
 proof fn costs_join(batches: [Batch], lengths: [Int], choice: [Int]) {
-  require every batch in batches { is_padded_right(batch, lengths, choice) }
+  require are_padded_right(batches, lengths, choice)
 
   spec joined = batches.flat_map(batch => batch.positions)
   claim cost_in(batches) == joined.sum(position => padded(choice, lengths.get(position) else 0))
@@ -99,12 +99,12 @@ proof fn items_are_held(
   lengths: [Int],
   positions: [Size],
   choice: [Int],
-  budget: Int,
+  limits: Limits,
 ) {
-  require are_classed(batches, lengths, choice), are_within(batches, lengths, choice, budget)
+  require are_at_chosen_lengths(batches, lengths, choice), are_within(batches, limits)
   require every position: Size { times_in(batches, position) == positions.count_of(position) }
   claim are_held(lengths, positions, choice)
-  claim every position in positions { padded(choice, lengths[position]) <= budget }
+  claim every position in positions { padded(choice, lengths[position]) <= limits.max_cost }
 }
 
 proof fn loads_are_close(

@@ -23,26 +23,27 @@ pub proof fn rest_is_filled(
   batches: [Batch],
   lengths: [Int],
   padded_lengths: [Int],
-  budget: Int,
+  limits: Limits,
   workers: Int,
   steps: Int,
   done: Size,
 ) {
-  require is_filled(batches, lengths, padded_lengths, budget, workers), batches.size <= 1 << 48
-  require are_within(batches, lengths, padded_lengths, budget)
+  require is_filled(batches, lengths, padded_lengths, limits, workers), batches.size <= 1 << 48
+  require are_within(batches, limits) and are_padded_right(batches, lengths, padded_lengths)
   require steps >= 0, done == min(steps * workers, batches.size)
-  claim is_filled(batches[done..], lengths, padded_lengths, budget, workers)
+  claim is_filled(batches[done..], lengths, padded_lengths, limits, workers)
 
   rest = batches[done..]
   prove every other: List<Batch> {
     if other.size < rest.size
-        and are_within(other, lengths, padded_lengths, budget)
+        and are_within(other, limits)
+        and are_padded_right(other, lengths, padded_lengths)
         and have_same_items(other, rest) {
       rest.size.ceil_div(workers) <= other.size.ceil_div(workers)
     }
   } by {
     whole = batches[..done] + other
-    prove are_within(whole, lengths, padded_lengths, budget)
+    prove are_within(whole, limits) and are_padded_right(whole, lengths, padded_lengths)
 
     // The steps that ran, and then the other batches, are one way to batch the whole.
     prove have_same_items(whole, batches)

@@ -7,17 +7,9 @@ pub spec fn batches_needed(
   lengths: [Int],
   positions: [Size],
   choice: [Int],
-  max_cost: Int,
-  max_items: Int,
+  limits: Limits,
 ) -> Int {
-  choice.sum(
-    length => parts_needed(
-      class_size(lengths, positions, choice, length),
-      length,
-      max_cost,
-      max_items,
-    )
-  )
+  choice.sum(length => parts_needed(class_size(lengths, positions, choice, length), length, limits))
 }
 
 // How many of the items at these positions are padded to this length.
@@ -25,14 +17,14 @@ pub spec fn class_size(lengths: [Int], positions: [Size], choice: [Int], length:
   positions.count(position => padded(choice, lengths.get(position) else 0) == length)
 }
 
-spec fn parts_needed(item_count: Int, length: Int, max_cost: Int, max_items: Int) -> Int {
-  room = room_at(length, max_cost, max_items)
+spec fn parts_needed(item_count: Int, length: Int, limits: Limits) -> Int {
+  room = room_at(length, limits)
   if room > 0 { item_count.ceil_div(room) } else { min(item_count, 1) }
 }
 
 // How many items a batch can hold at this padded length.
-spec fn room_at(length: Int, max_cost: Int, max_items: Int) -> Int {
-  if length > 0 { min(max_cost / length, max_items) } else { max_items }
+spec fn room_at(length: Int, limits: Limits) -> Int {
+  if length > 0 { min(limits.max_cost / length, limits.max_items) } else { limits.max_items }
 }
 
 pub proof fn none_has_fewer(
@@ -40,25 +32,21 @@ pub proof fn none_has_fewer(
   lengths: [Int],
   positions: [Size],
   choice: [Int],
-  max_cost: Int,
-  max_items: Int,
+  limits: Limits,
 ) {
   require is_rising(choice)
-  require every batch in batches {
-    is_within(batch, max_cost, max_items) and is_padded_right(batch, lengths, choice)
-  }
-
+  require are_within(batches, limits), are_padded_right(batches, lengths, choice)
   require every position: Size { times_in(batches, position) == positions.count_of(position) }
-  claim batches_needed(lengths, positions, choice, max_cost, max_items) <= batches.size
+  claim batches_needed(lengths, positions, choice, limits) <= batches.size
 
   joined = batches.flat_map(batch => batch.positions)
   joined_has_each(batches)
   prove is_permutation(joined, positions)
   prove every length in choice {
-    parts_needed(class_size(lengths, positions, choice, length), length, max_cost, max_items)
+    parts_needed(class_size(lengths, positions, choice, length), length, limits)
       <= count_at(batches, length)
   } by {
-    class_has_room(batches, lengths, choice, max_cost, max_items, length)
+    class_has_room(batches, lengths, choice, limits, length)
   }
 
   classes_are_apart(batches, choice)
@@ -84,25 +72,22 @@ proof fn class_has_room(
   batches: [Batch],
   lengths: [Int],
   choice: [Int],
-  max_cost: Int,
-  max_items: Int,
+  limits: Limits,
   length: Int,
 ) {
-  require every batch in batches {
-    is_within(batch, max_cost, max_items) and is_padded_right(batch, lengths, choice)
-  }
+  require are_within(batches, limits), are_padded_right(batches, lengths, choice)
 
   spec item_count = class_size(lengths, batches.flat_map(batch => batch.positions), choice, length)
   claim item_count == 0 or count_at(batches, length) > 0
-  claim item_count <= count_at(batches, length) * room_at(length, max_cost, max_items)
+  claim item_count <= count_at(batches, length) * room_at(length, limits)
 
   if batches.last() is some(last) {
-    class_has_room(batches[..batches.size - 1], lengths, choice, max_cost, max_items, length)
+    class_has_room(batches[..batches.size - 1], lengths, choice, limits, length)
     prove class_size(lengths, last.positions, choice, length)
       == if last.padded_length == length { last.positions.size } else { 0 }
 
     // The last batch adds at most one batch's room. Without this step, the proof is slow.
-    prove last.positions.size <= room_at(last.padded_length, max_cost, max_items)
+    prove last.positions.size <= room_at(last.padded_length, limits)
   }
 }
 
@@ -118,7 +103,7 @@ pub proof fn class_adds_up(
   choice: [Int],
   length: Int,
 ) {
-  require every batch in batches { is_padded_right(batch, lengths, choice) }
+  require are_padded_right(batches, lengths, choice)
   require every position: Size { times_in(batches, position) == positions.count_of(position) }
   claim items_at(batches, length) == class_size(lengths, positions, choice, length)
 
@@ -129,7 +114,7 @@ pub proof fn class_adds_up(
 }
 
 proof fn joined_has_class(batches: [Batch], lengths: [Int], choice: [Int], length: Int) {
-  require every batch in batches { is_padded_right(batch, lengths, choice) }
+  require are_padded_right(batches, lengths, choice)
   claim items_at(batches, length)
     == class_size(lengths, batches.flat_map(batch => batch.positions), choice, length)
 
@@ -169,21 +154,15 @@ proof fn counts_are_bounded(classes: [Batch], counts: [Size]) {
   }
 }
 
-proof fn more_parts_fit(class: Batch, fewer: Int, more: Int, max_cost: Int, max_items: Int) {
-  require can_fit(class, fewer, max_cost, max_items), fewer <= more, can_split(class, more)
-  claim can_fit(class, more, max_cost, max_items)
+proof fn more_parts_stay_within(class: Batch, fewer: Int, more: Int, limits: Limits) {
+  require can_split_within(class, fewer, limits), fewer <= more, can_split(class, more)
+  claim can_split_within(class, more, limits)
 }
 
-proof fn parts_fit(
-  parts: [Batch],
-  classes: [Batch],
-  counts: [Size],
-  max_cost: Int,
-  max_items: Int,
-) {
+proof fn parts_are_within(parts: [Batch], classes: [Batch], counts: [Size], limits: Limits) {
   require are_parts(parts, classes, counts)
-  require every index, class in classes { can_fit(class, counts[index], max_cost, max_items) }
-  claim every part in parts { is_within(part, max_cost, max_items) }
+  require every index, class in classes { can_split_within(class, counts[index], limits) }
+  claim are_within(parts, limits)
 }
 
 proof fn parts_are_even(parts: [Batch], classes: [Batch], counts: [Size]) {

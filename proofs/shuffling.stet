@@ -90,15 +90,15 @@ proof fn indexes_add_up(batches: [Batch], count: Size, length: Int) {
 }
 
 // The rules on balance only depend on the steps' padded lengths and counts.
-pub proof fn balance_is_kept(batches: [Batch], others: [Batch], workers: Int, budget: Int) {
+pub proof fn balance_is_kept(batches: [Batch], others: [Batch], workers: Int, limits: Limits) {
   require have_same_steps(batches, others, workers), dealing.is_balanced(others, workers)
-  require every batch in others { fits(batch, budget) }
+  require are_within(others, limits)
   claim batches.size == others.size and dealing.is_balanced(batches, workers)
-  claim every batch in batches { fits(batch, budget) }
+  claim are_within(batches, limits)
 
   prove every order: List<Size> {
     if keeps_steps(order, workers) and are_shaped_like(batches, others, order) {
-      dealing.is_balanced(batches, workers) and every batch in batches { fits(batch, budget) }
+      dealing.is_balanced(batches, workers) and are_within(batches, limits)
     }
   } by {
     order_keeps_balance(batches, others, order, workers)
