@@ -87,7 +87,7 @@ fn Histogram.of_sorted(sorted: [Int]) -> Histogram {
 }
 
 // The padded size of the items between two cuts, if they make one class.
-fn Histogram.class_size(self, from: Size, to: Size) -> i128 {
+fn Histogram.padded_total(self, from: Size, to: Size) -> i128 {
   i128(@items_before[to] - @items_before[from]) * @lengths[to - 1]
 }
 
@@ -113,7 +113,7 @@ fn Histogram.cheapest_prefixes(self, penalty: i128) -> Prefixes {
 
     from = cuts.lowest_at(length)
     proof cost_is_in_range(self, penalty, from, at + 1)
-    cost = costs[from] + @class_size(from, at + 1) + penalty
+    cost = costs[from] + @padded_total(from, at + 1) + penalty
 
     // The lowest line is the cheapest place to start the last class.
     prove every cut in 0..=at {
@@ -147,7 +147,7 @@ fn Histogram.penalty_for(self, limit: Int) -> i128 {
   end = @lengths.size
 
   // For the same reason, the class after the last one allowed can't save as much as `enough`.
-  var too_low: i128 = 0, enough = @class_size(0, end) / limit + 1
+  var too_low: i128 = 0, enough = @padded_total(0, end) / limit + 1
   proof free_classes_are_all_used(self, end)
   proof cost_is_bounded(self, enough, end)
   while enough - too_low > 1 {
@@ -204,10 +204,10 @@ fn Histogram.trace_back(
     invariant pads_within(self, sorted, chosen, to, size)
 
     spec start = cheapest_start(self, penalty, to, left)
-    proof none_has_fewer(self, penalty, start, left - 1)
+    proof no_cheapest_has_fewer_classes(self, penalty, start, left - 1)
     proof cost_is_in_range(self, penalty, from, to)
 
-    cost = prefixes.costs[from] + @class_size(from, to) + prefixes.penalty
+    cost = prefixes.costs[from] + @padded_total(from, to) + prefixes.penalty
     if cost == prefixes.costs[to] and prefixes.class_counts[from] < limit - chosen.size {
       proof no_count_is_skipped(self, penalty, start, left - 1, from, left - 1)
       proof class_pads_within(self, sorted, chosen, from, to, size)

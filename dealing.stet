@@ -115,7 +115,7 @@ fn refill(
   prove are_within(batches, lowered)
     and every batch in batches { batch.padded_length <= lowered.max_cost }
 
-  proof filling.none_has_fewer(batches, lengths, positions, padded_lengths, lowered)
+  proof filling.no_way_has_fewer_batches(batches, lengths, positions, padded_lengths, lowered)
   prove batches.size <= items_in(batches) == positions.size
   filling.fill(lengths, positions, padded_lengths, lowered, batches.size + extra)
 }

@@ -68,7 +68,11 @@ pub fn fill(
 
   fewest = classes.map(class => fewest_parts(class, limits))
   prove fewest == padded_lengths.map(
-    length => parts_needed(class_size(lengths, positions, padded_lengths, length), length, limits)
+    length => parts_needed(
+      items_in_class(lengths, positions, padded_lengths, length),
+      length,
+      limits,
+    )
   )
   prove every index, class in classes { can_split_within(class, fewest[index], limits) }
   counts = part_counts(classes, fewest, wanted)
@@ -92,7 +96,8 @@ fn group(lengths: [Int], positions: [Size], padded_lengths: [Int]) -> List<Batch
 
   claim every position: Size { times_in(result, position) == positions.count_of(position) }
   claim every index, class in result {
-    class.positions.size == class_size(lengths, positions, padded_lengths, padded_lengths[index])
+    class.positions.size
+      == items_in_class(lengths, positions, padded_lengths, padded_lengths[index])
   }
 
   claim if is_rising(positions) { are_in_order(result) }

@@ -7,7 +7,7 @@ part proofs/shuffling
 
 import ./dealing
 import ./filling {
-  Batch, Limits, are_at_chosen_lengths, are_held, are_in_order, are_within, class_size,
+  Batch, Limits, are_at_chosen_lengths, are_held, are_in_order, are_within, items_in_class,
   is_padded_right, times_in,
 }
 import ./padding { is_rising, padded }
@@ -61,7 +61,7 @@ pub fn shuffled(
   order = draw_order(batches.size, workers, edit rng)
   shapes = order.map(index => shape_of(batches[index]))
   prove every length in padded_lengths {
-    seat_count(shapes, length) == class_size(lengths, positions, padded_lengths, length)
+    seat_count(shapes, length) == items_in_class(lengths, positions, padded_lengths, length)
   } by {
     filling.class_adds_up(batches, lengths, positions, padded_lengths, length)
     order_keeps_seats(batches, shapes, order, length)
@@ -169,7 +169,7 @@ fn seat_items(
   proved require are_seats(seats, shapes, padded_lengths)
   proved require every shape in shapes { padded_lengths.has(shape.padded_length) }
   proved require every length in padded_lengths {
-    seat_count(shapes, length) == class_size(lengths, positions, padded_lengths, length)
+    seat_count(shapes, length) == items_in_class(lengths, positions, padded_lengths, length)
   }
 
   claim never panics
@@ -189,7 +189,7 @@ fn seat_items(
 
     // The free seats are enough for the items that are left, and will fill each batch exactly.
     invariant seats.size == padded_lengths.size and every class, length in padded_lengths {
-      seats[class].size == class_size(lengths, positions[at..], padded_lengths, length)
+      seats[class].size == items_in_class(lengths, positions[at..], padded_lengths, length)
     }
 
     invariant every class, length in padded_lengths {

@@ -51,7 +51,7 @@ fn schedule(
       filled_count <= other.size
     }
   } by {
-    filling.none_has_fewer(other, lengths, positions, padded_lengths, limits)
+    filling.no_way_has_fewer_batches(other, lengths, positions, padded_lengths, limits)
   }
 
   prove is_filled(dealt, lengths, padded_lengths, limits, workers)

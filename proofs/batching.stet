@@ -18,7 +18,7 @@ proof fn padding_adds_up(batches: [Batch], lengths: [Int], positions: [Size], ch
 
   joined = batches.flat_map(batch => batch.positions)
   filling.joined_has_each(batches)
-  joins(batches, lengths, choice)
+  padding_is_sum_over_items(batches, lengths, choice)
   prove is_permutation(joined, positions)
 }
 
@@ -27,14 +27,16 @@ spec fn padding_at(lengths: [Int], choice: [Int], position: Size) -> Int {
   padded(choice, length) - length
 }
 
-proof fn joins(batches: [Batch], lengths: [Int], choice: [Int]) {
+proof fn padding_is_sum_over_items(batches: [Batch], lengths: [Int], choice: [Int]) {
   require are_padded_right(batches, lengths, choice)
 
   spec joined = batches.flat_map(batch => batch.positions)
   claim padding_in(batches, lengths)
     == joined.sum(position => padding_at(lengths, choice, position))
 
-  if batches.last() is some(last) { joins(batches[..batches.size - 1], lengths, choice) }
+  if batches.last() is some(last) {
+    padding_is_sum_over_items(batches[..batches.size - 1], lengths, choice)
+  }
 }
 
 // If an item is padded to a length, then its batch has that length.
@@ -74,23 +76,25 @@ proof fn totals_are_equal(batches: [Batch], others: [Batch], lengths: [Int], cho
 
   filling.joined_has_each(batches)
   filling.joined_has_each(others)
-  joins(batches, lengths, choice)
-  joins(others, lengths, choice)
-  costs_join(batches, lengths, choice)
-  costs_join(others, lengths, choice)
+  padding_is_sum_over_items(batches, lengths, choice)
+  padding_is_sum_over_items(others, lengths, choice)
+  cost_is_sum_over_items(batches, lengths, choice)
+  cost_is_sum_over_items(others, lengths, choice)
   prove is_permutation(
     batches.flat_map(batch => batch.positions),
     others.flat_map(batch => batch.positions),
   )
 }
 
-proof fn costs_join(batches: [Batch], lengths: [Int], choice: [Int]) {
+proof fn cost_is_sum_over_items(batches: [Batch], lengths: [Int], choice: [Int]) {
   require are_padded_right(batches, lengths, choice)
 
   spec joined = batches.flat_map(batch => batch.positions)
   claim cost_in(batches) == joined.sum(position => padded(choice, lengths.get(position) else 0))
 
-  if batches.last() is some(last) { costs_join(batches[..batches.size - 1], lengths, choice) }
+  if batches.last() is some(last) {
+    cost_is_sum_over_items(batches[..batches.size - 1], lengths, choice)
+  }
 }
 
 // Items that were batched once can be batched again.

@@ -9,11 +9,13 @@ pub spec fn batches_needed(
   choice: [Int],
   limits: Limits,
 ) -> Int {
-  choice.sum(length => parts_needed(class_size(lengths, positions, choice, length), length, limits))
+  choice.sum(
+    length => parts_needed(items_in_class(lengths, positions, choice, length), length, limits)
+  )
 }
 
 // How many of the items at these positions are padded to this length.
-pub spec fn class_size(lengths: [Int], positions: [Size], choice: [Int], length: Int) -> Int {
+pub spec fn items_in_class(lengths: [Int], positions: [Size], choice: [Int], length: Int) -> Int {
   positions.count(position => padded(choice, lengths.get(position) else 0) == length)
 }
 
@@ -27,7 +29,8 @@ spec fn room_at(length: Int, limits: Limits) -> Int {
   if length > 0 { min(limits.max_cost / length, limits.max_items) } else { limits.max_items }
 }
 
-pub proof fn none_has_fewer(
+// However these items are batched within the limits, it takes at least `batches_needed`.
+pub proof fn no_way_has_fewer_batches(
   batches: [Batch],
   lengths: [Int],
   positions: [Size],
@@ -43,7 +46,7 @@ pub proof fn none_has_fewer(
   joined_has_each(batches)
   prove is_permutation(joined, positions)
   prove every length in choice {
-    parts_needed(class_size(lengths, positions, choice, length), length, limits)
+    parts_needed(items_in_class(lengths, positions, choice, length), length, limits)
       <= count_at(batches, length)
   } by {
     class_has_room(batches, lengths, choice, limits, length)
@@ -77,13 +80,14 @@ proof fn class_has_room(
 ) {
   require are_within(batches, limits), are_padded_right(batches, lengths, choice)
 
-  spec item_count = class_size(lengths, batches.flat_map(batch => batch.positions), choice, length)
+  spec item_count =
+    items_in_class(lengths, batches.flat_map(batch => batch.positions), choice, length)
   claim item_count == 0 or count_at(batches, length) > 0
   claim item_count <= count_at(batches, length) * room_at(length, limits)
 
   if batches.last() is some(last) {
     class_has_room(batches[..batches.size - 1], lengths, choice, limits, length)
-    prove class_size(lengths, last.positions, choice, length)
+    prove items_in_class(lengths, last.positions, choice, length)
       == if last.padded_length == length { last.positions.size } else { 0 }
 
     // The last batch adds at most one batch's room. Without this step, the proof is slow.
@@ -105,7 +109,7 @@ pub proof fn class_adds_up(
 ) {
   require are_padded_right(batches, lengths, choice)
   require every position: Size { times_in(batches, position) == positions.count_of(position) }
-  claim items_at(batches, length) == class_size(lengths, positions, choice, length)
+  claim items_at(batches, length) == items_in_class(lengths, positions, choice, length)
 
   joined = batches.flat_map(batch => batch.positions)
   joined_has_each(batches)
@@ -116,7 +120,7 @@ pub proof fn class_adds_up(
 proof fn joined_has_class(batches: [Batch], lengths: [Int], choice: [Int], length: Int) {
   require are_padded_right(batches, lengths, choice)
   claim items_at(batches, length)
-    == class_size(lengths, batches.flat_map(batch => batch.positions), choice, length)
+    == items_in_class(lengths, batches.flat_map(batch => batch.positions), choice, length)
 
   if batches.last() is some(last) {
     joined_has_class(batches[..batches.size - 1], lengths, choice, length)

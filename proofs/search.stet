@@ -303,14 +303,14 @@ proof fn cost_is_bounded(histogram: Histogram, penalty: Int, to: Int) {
 }
 
 // No cheapest choice has fewer classes than `fewest_classes`.
-proof fn none_has_fewer(histogram: Histogram, penalty: Int, to: Int, count: Int) {
+proof fn no_cheapest_has_fewer_classes(histogram: Histogram, penalty: Int, to: Int, count: Int) {
   require 0 <= to <= histogram.lengths.size, is_cheapest_count(histogram, penalty, to, count)
   claim fewest_classes(histogram, penalty, to) <= count
   decreases to
 
   if to > 0 {
     from = cheapest_start(histogram, penalty, to, count)
-    none_has_fewer(histogram, penalty, from, count - 1)
+    no_cheapest_has_fewer_classes(histogram, penalty, from, count - 1)
     saving_a_class_costs_one(histogram, penalty, from, to)
   }
 }
