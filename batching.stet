@@ -13,9 +13,10 @@ import sha256 { Sha256 }
 import ./dealing { is_balanced, is_costliest_first, is_filled }
 import ./filling {
   Limits, are_at_chosen_lengths, are_held, are_in_order, are_padded_right, are_within, cost_of,
-  has_int_cost, is_padded_right, limits_of, times_in,
+  has_int_cost, have_same_items, hold_exactly, is_padded_right, limits_of, times_in,
 }
-import ./padding { is_least_among_multiples, is_rising, padded, padded_size, padding_with }
+import ./lists { is_rising, max_list_size }
+import ./padding { is_least_among_multiples, padded, padded_size, padding_with }
 import ./rounding
 import ./shuffling { have_same_steps }
 

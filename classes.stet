@@ -9,7 +9,8 @@
 part proofs/classes, proofs/search
 
 import ./envelope { Envelope, Line }
-import ./padding { holds_all, is_least, is_rising, padded, padded_size, padding_with }
+import ./lists { is_rising }
+import ./padding { holds_all, is_least, padded, padded_size, padding_with }
 
 // The items' padded size is below this, since their number is a Size and each length is an Int.
 const max_size: i128 = 1 << 119

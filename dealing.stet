@@ -5,9 +5,9 @@ part proofs/dealing
 
 import ./filling {
   Batch, Limits, are_at_chosen_lengths, are_even, are_in_order, are_padded_right, are_within,
-  cost_of, has_int_cost, items_in, times_in,
+  cost_of, has_int_cost, have_same_items, hold_exactly, items_in, times_in,
 }
-import ./padding { is_rising }
+import ./lists { is_rising, max_list_size }
 
 // A step lasts as long as its costliest batch, so going from the costliest down takes the least
 // time. If the last step would leave workers idle, its items are shared out among all of them.
@@ -35,9 +35,7 @@ pub fn deal(
     any earlier in old batches { cost_of(batch) <= cost_of(earlier) }
   }
 
-  claim every position: Size {
-    times_in(result, position) == times_in(old batches, position)
-  }
+  claim have_same_items(result, old batches)
 
   var dealt = costliest_first(batches)
   idle = (-dealt.size).floor_mod(workers)
@@ -107,7 +105,7 @@ fn refill(
     and are_in_order(result)
   claim are_within(result, limits)
     and every batch in result { cost_of(batch) <= cost_of(batches[0]) }
-  claim every position: Size { times_in(result, position) == times_in(batches, position) }
+  claim have_same_items(result, batches)
 
   positions = positions_of(batches)
   prove has_int_cost(batches[0])
@@ -125,7 +123,7 @@ pub fn positions_of(batches: [Batch]) -> List<Size> {
   proved require every position: Size { times_in(batches, position) <= 1 }
   claim never panics
   claim is_rising(result) and result.size == items_in(batches)
-  claim every position: Size { times_in(batches, position) == result.count_of(position) }
+  claim hold_exactly(batches, result)
 
   joined = batches.flat_map(batch => batch.positions)
   positions = joined.sorted()
@@ -163,10 +161,6 @@ pub spec fn is_filled(
       batches.size.ceil_div(workers) <= other.size.ceil_div(workers)
     }
   }
-}
-
-pub spec fn have_same_items(batches: [Batch], others: [Batch]) -> Bool {
-  every position: Size { times_in(batches, position) == times_in(others, position) }
 }
 
 // Whether the batches keep the rules on balance, which hold for their steps in any order.

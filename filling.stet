@@ -2,7 +2,8 @@
 
 part proofs/filling
 
-import ./padding { holds, is_rising, padded }
+import ./lists { is_rising }
+import ./padding { holds, padded }
 
 pub data Batch {
   // The length that each of its items is padded to.
@@ -51,7 +52,7 @@ pub fn fill(
 
   claim never panics
   claim are_within(result, limits) and are_at_chosen_lengths(result, lengths, padded_lengths)
-  claim every position: Size { times_in(result, position) == positions.count_of(position) }
+  claim hold_exactly(result, positions)
   claim if is_rising(positions) { are_in_order(result) }
   claim are_even(result)
   claim result.size
@@ -94,7 +95,7 @@ fn group(lengths: [Int], positions: [Size], padded_lengths: [Int]) -> List<Batch
     class.padded_length == padded_lengths[index] and is_padded_right(class, lengths, padded_lengths)
   }
 
-  claim every position: Size { times_in(result, position) == positions.count_of(position) }
+  claim hold_exactly(result, positions)
   claim every index, class in result {
     class.positions.size
       == items_in_class(lengths, positions, padded_lengths, padded_lengths[index])
@@ -199,7 +200,7 @@ fn split_all(batches: [Batch], part_counts: [Size]) -> List<Batch> {
   claim result.size == part_counts.sum()
   claim if are_in_order(batches) { are_in_order(result) }
   claim are_parts(result, batches, part_counts)
-  claim every position: Size { times_in(result, position) == times_in(batches, position) }
+  claim have_same_items(result, batches)
 
   var parts = List<Batch>()
   for index, batch in batches { parts.append(split(batch, part_counts[index])) }
@@ -212,9 +213,7 @@ fn split(batch: Batch, part_count: Size) -> List<Batch> {
   proved require can_split(batch, part_count)
   claim result.size == part_count and every part in result { is_part(part, batch, part_count) }
   claim if is_rising(batch.positions) { are_in_order(result) }
-  claim every position: Size {
-    times_in(result, position) == batch.positions.count_of(position)
-  }
+  claim hold_exactly(result, batch.positions)
 
   var parts = List<Batch>(), start: Size = 0
   spec largest = if part_count == 0 { 0 } else { batch.positions.size.ceil_div(part_count) }
@@ -223,9 +222,7 @@ fn split(batch: Batch, part_count: Size) -> List<Batch> {
     spec left = part_count - done
 
     invariant left * smallest <= batch.positions.size - start <= left * largest
-    invariant every position: Size {
-      times_in(parts, position) == batch.positions[..start].count_of(position)
-    }
+    invariant hold_exactly(parts, batch.positions[..start])
 
     end = start + (batch.positions.size - start).ceil_div(part_count - done)
     positions = copy batch.positions[start..end]
@@ -241,6 +238,16 @@ fn split(batch: Batch, part_count: Size) -> List<Batch> {
 // How many times the batches hold the item at this position.
 pub spec fn times_in(batches: [Batch], position: Size) -> Int {
   batches.sum(batch => batch.positions.count_of(position))
+}
+
+// Whether the batches hold the items at these positions, each as often as it's listed, and no
+// others.
+pub spec fn hold_exactly(batches: [Batch], positions: [Size]) -> Bool {
+  every position: Size { times_in(batches, position) == positions.count_of(position) }
+}
+
+pub spec fn have_same_items(batches: [Batch], others: [Batch]) -> Bool {
+  every position: Size { times_in(batches, position) == times_in(others, position) }
 }
 
 pub spec fn items_in(batches: [Batch]) -> Int { batches.sum(batch => batch.positions.size) }

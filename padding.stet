@@ -52,9 +52,3 @@ pub spec fn is_least_among_multiples(
     }
   }
 }
-
-pub spec fn is_rising(numbers: [Int]) -> Bool {
-  every later in 0..numbers.size {
-    every earlier in 0..later { numbers[earlier] < numbers[later] }
-  }
-}

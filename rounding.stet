@@ -7,9 +7,8 @@
 part proofs/rounding
 
 import ./classes
-import ./padding {
-  holds_all, is_least_among_multiples, is_rising, padded, padded_size, padding_with,
-}
+import ./lists { is_rising }
+import ./padding { holds_all, is_least_among_multiples, padded, padded_size, padding_with }
 
 // Returns at most `limit` padded lengths, in rising order, and none over the budget.
 pub fn choose(lengths: [Int], limit: Int, multiple: Int, budget: Int) -> List<Int> {

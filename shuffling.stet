@@ -7,10 +7,11 @@ part proofs/shuffling
 
 import ./dealing
 import ./filling {
-  Batch, Limits, are_at_chosen_lengths, are_held, are_in_order, are_within, items_in_class,
-  is_padded_right, times_in,
+  Batch, Limits, are_at_chosen_lengths, are_held, are_in_order, are_within, hold_exactly,
+  is_padded_right, items_in_class,
 }
-import ./padding { is_rising, padded }
+import ./lists { is_rising, max_list_size }
+import ./padding { padded }
 
 // Names one of the ways to shuffle a plan. Both can be any number.
 pub data Shuffle { seed: Int, epoch: Int }
@@ -49,14 +50,12 @@ pub fn shuffled(
   proved require workers >= 1 and is_rising(padded_lengths) and is_rising(positions)
   proved require are_at_chosen_lengths(batches, lengths, padded_lengths)
   proved require are_held(lengths, positions, padded_lengths)
-  proved require every position: Size {
-    times_in(batches, position) == positions.count_of(position)
-  }
+  proved require hold_exactly(batches, positions)
 
   claim never panics
   claim have_same_steps(result, batches, workers)
   claim are_at_chosen_lengths(result, lengths, padded_lengths) and are_in_order(result)
-  claim every position: Size { times_in(result, position) == positions.count_of(position) }
+  claim hold_exactly(result, positions)
 
   order = draw_order(batches.size, workers, edit rng)
   shapes = order.map(index => shape_of(batches[index]))
@@ -74,7 +73,7 @@ pub fn shuffled(
 
 // Returns the indexes of that many batches, in the order that they'll run.
 fn draw_order(count: Size, workers: Int, edit rng: random.Rng) -> List<Size> {
-  proved require workers >= 1 and count <= 1 << 48
+  proved require workers >= 1 and count <= max_list_size
   claim never panics
   claim result.size == count and keeps_steps(result, workers)
 
@@ -98,7 +97,7 @@ fn draw_order(count: Size, workers: Int, edit rng: random.Rng) -> List<Size> {
 
 // Returns the numbers of the steps, in the order that they'll run. A short step stays last.
 fn draw_steps(count: Size, workers: Int, edit rng: random.Rng) -> List<Size> {
-  proved require workers >= 1 and count <= 1 << 48
+  proved require workers >= 1 and count <= max_list_size
   claim never panics
   claim result.size == count.ceil_div(workers) and is_order(result)
   claim every at, step in result { (step == count / workers) == (at == count / workers) }
@@ -110,7 +109,7 @@ fn draw_steps(count: Size, workers: Int, edit rng: random.Rng) -> List<Size> {
 
 // Returns the indexes of one step's batches, in the order of the workers that will run them.
 fn draw_workers(step: Size, count: Size, workers: Int, edit rng: random.Rng) -> List<Size> {
-  proved require workers >= 1 and step * workers < count <= 1 << 48
+  proved require workers >= 1 and step * workers < count <= max_list_size
   claim never panics
   claim result.size == min(workers, count - step * workers)
   claim every index in result { index < count and index / workers == step }
@@ -124,7 +123,7 @@ fn draw_workers(step: Size, count: Size, workers: Int, edit rng: random.Rng) -> 
 
 // Returns `count` numbers from `first` up, in a random order.
 fn draw_range(first: Size, count: Size, edit rng: random.Rng) -> List<Size> {
-  proved require first + count <= 1 << 48
+  proved require first + count <= max_list_size
   claim never panics
   claim result.size == count and every number in result { first <= number < first + count }
   claim every number: Size {
@@ -177,7 +176,7 @@ fn seat_items(
     shape_of(batch) == shapes[index] and is_padded_right(batch, lengths, padded_lengths)
   }
 
-  claim every position: Size { times_in(result, position) == positions.count_of(position) }
+  claim hold_exactly(result, positions)
   claim are_in_order(result)
 
   var batches = shapes.map(shape => Batch { padded_length: shape.padded_length, positions: [] })
@@ -203,7 +202,7 @@ fn seat_items(
       }
     }
 
-    invariant every other: Size { times_in(batches, other) == positions[..at].count_of(other) }
+    invariant hold_exactly(batches, positions[..at])
     invariant are_in_order(batches) and every batch in batches {
       every earlier in batch.positions { at == positions.size or earlier < positions[at] }
     }

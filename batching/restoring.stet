@@ -154,7 +154,7 @@ pub fn Plan.restore_indexed<T: Owned>(
 
 fn in_index_order<T: Owned>(take indexed: List<BatchResults<T>>, count: Size) -> List<List<T>>
     fails BadIndex {
-  proved require count <= 1 << 48
+  proved require count <= max_list_size
   claim never panics
   claim succeeds == has_each_index(old indexed, count)
   claim if succeeds {

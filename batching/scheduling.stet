@@ -21,7 +21,7 @@ fn schedule(
   }
 
   claim never panics
-  claim every position: Size { times_in(result, position) == positions.count_of(position) }
+  claim hold_exactly(result, positions)
   claim are_within(result, limits)
   claim are_at_chosen_lengths(result, lengths, padded_lengths) and are_in_order(result)
   claim is_filled(result, lengths, padded_lengths, limits, workers)
@@ -47,7 +47,7 @@ fn schedule(
   prove every other: List<Batch> {
     if are_within(other, limits)
         and are_padded_right(other, lengths, padded_lengths)
-        and dealing.have_same_items(other, dealt) {
+        and have_same_items(other, dealt) {
       filled_count <= other.size
     }
   } by {

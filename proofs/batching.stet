@@ -11,7 +11,7 @@ spec fn holds_items(batch: Batch, lengths: [Int]) -> Bool {
 // The padding comes to the same whether it's added up batch by batch, or item by item.
 proof fn padding_adds_up(batches: [Batch], lengths: [Int], positions: [Size], choice: [Int]) {
   require are_padded_right(batches, lengths, choice)
-  require every position: Size { times_in(batches, position) == positions.count_of(position) }
+  require hold_exactly(batches, positions)
   require every position in positions { position < lengths.size }
   claim padding_in(batches, lengths)
     == padding_with(choice, positions.map(position => lengths[position]))
@@ -42,7 +42,7 @@ proof fn padding_is_sum_over_items(batches: [Batch], lengths: [Int], choice: [In
 // If an item is padded to a length, then its batch has that length.
 proof fn classes_are_used(batches: [Batch], lengths: [Int], positions: [Size], choice: [Int]) {
   require are_padded_right(batches, lengths, choice)
-  require every position: Size { times_in(batches, position) == positions.count_of(position) }
+  require hold_exactly(batches, positions)
   require every position in positions { position < lengths.size }
   require every chosen in choice {
     any length in positions.map(position => lengths[position]) { padded(choice, length) == chosen }
@@ -58,7 +58,7 @@ proof fn classes_are_used(batches: [Batch], lengths: [Int], positions: [Size], c
 }
 
 proof fn steps_are_full(batches: [Batch], workers: Int) {
-  require 1 <= workers <= Int.max_value(), batches.size <= 1 << 48
+  require 1 <= workers <= Int.max_value(), batches.size <= max_list_size
   claim every number, step in batches.chunks(workers).remaining() {
     step.size == min(workers, batches.size - number * workers)
   }
@@ -70,7 +70,7 @@ proof fn steps_are_full(batches: [Batch], workers: Int) {
 proof fn totals_are_equal(batches: [Batch], others: [Batch], lengths: [Int], choice: [Int]) {
   require are_padded_right(batches, lengths, choice)
   require are_padded_right(others, lengths, choice)
-  require dealing.have_same_items(batches, others)
+  require have_same_items(batches, others)
   claim padding_in(batches, lengths) == padding_in(others, lengths)
   claim cost_in(batches) == cost_in(others)
 
@@ -106,7 +106,7 @@ proof fn items_are_held(
   limits: Limits,
 ) {
   require are_at_chosen_lengths(batches, lengths, choice), are_within(batches, limits)
-  require every position: Size { times_in(batches, position) == positions.count_of(position) }
+  require hold_exactly(batches, positions)
   claim are_held(lengths, positions, choice)
   claim every position in positions { padded(choice, lengths[position]) <= limits.max_cost }
 }

@@ -28,7 +28,8 @@ pub proof fn rest_is_filled(
   steps: Int,
   done: Size,
 ) {
-  require is_filled(batches, lengths, padded_lengths, limits, workers), batches.size <= 1 << 48
+  require is_filled(batches, lengths, padded_lengths, limits, workers),
+    batches.size <= max_list_size
   require are_within(batches, limits) and are_padded_right(batches, lengths, padded_lengths)
   require steps >= 0, done == min(steps * workers, batches.size)
   claim is_filled(batches[done..], lengths, padded_lengths, limits, workers)

@@ -39,7 +39,7 @@ pub proof fn no_way_has_fewer_batches(
 ) {
   require is_rising(choice)
   require are_within(batches, limits), are_padded_right(batches, lengths, choice)
-  require every position: Size { times_in(batches, position) == positions.count_of(position) }
+  require hold_exactly(batches, positions)
   claim batches_needed(lengths, positions, choice, limits) <= batches.size
 
   joined = batches.flat_map(batch => batch.positions)
@@ -61,10 +61,7 @@ spec fn count_at(batches: [Batch], length: Int) -> Int {
 }
 
 pub proof fn joined_has_each(batches: [Batch]) {
-  claim every position: Size {
-    batches.flat_map(batch => batch.positions).count_of(position) == times_in(batches, position)
-  }
-
+  claim hold_exactly(batches, batches.flat_map(batch => batch.positions))
   claim batches.flat_map(batch => batch.positions).size == items_in(batches)
 
   if batches.size > 0 { joined_has_each(batches[..batches.size - 1]) }
@@ -108,7 +105,7 @@ pub proof fn class_adds_up(
   length: Int,
 ) {
   require are_padded_right(batches, lengths, choice)
-  require every position: Size { times_in(batches, position) == positions.count_of(position) }
+  require hold_exactly(batches, positions)
   claim items_at(batches, length) == items_in_class(lengths, positions, choice, length)
 
   joined = batches.flat_map(batch => batch.positions)
@@ -140,7 +137,7 @@ proof fn classes_are_apart(batches: [Batch], choice: [Int]) {
 }
 
 pub proof fn items_add_up(batches: [Batch], positions: [Size]) {
-  require every position: Size { times_in(batches, position) == positions.count_of(position) }
+  require hold_exactly(batches, positions)
   claim items_in(batches) == positions.size
 
   joined_has_each(batches)

@@ -37,7 +37,7 @@ proof fn steps_stay_together(order: [Size], steps: [Size], count: Size, workers:
 
 proof fn order_keeps_seats(batches: [Batch], shapes: [Shape], order: [Size], length: Int) {
   require is_order(order), batches.size == order.size, shapes.size == order.size
-  require order.size <= 1 << 48
+  require order.size <= max_list_size
   require every at, index in order {
     index < batches.size
       and shapes[at].padded_length == batches[index].padded_length
