@@ -6,7 +6,7 @@
 // each one, which takes a single pass to solve. A binary search then finds the penalty at which the
 // cheapest choice has the allowed number of classes.
 
-part proofs/classes, proofs/search
+part classes/definitions, proofs/classes, proofs/search
 
 import ./envelope { Envelope, Line }
 import ./lists { is_rising }

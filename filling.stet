@@ -297,6 +297,28 @@ pub spec fn are_in_order(batches: [Batch]) -> Bool {
   every batch in batches { is_rising(batch.positions) }
 }
 
+// How many of the items at these positions are padded to this length.
+pub spec fn items_in_class(lengths: [Int], positions: [Size], choice: [Int], length: Int) -> Int {
+  positions.count(position => padded(choice, lengths.get(position) else 0) == length)
+}
+
+// How many batches the items take, if each class is split into as few as the limits allow.
+spec fn batches_needed(lengths: [Int], positions: [Size], choice: [Int], limits: Limits) -> Int {
+  choice.sum(
+    length => parts_needed(items_in_class(lengths, positions, choice, length), length, limits)
+  )
+}
+
+spec fn parts_needed(item_count: Int, length: Int, limits: Limits) -> Int {
+  room = room_at(length, limits)
+  if room > 0 { item_count.ceil_div(room) } else { min(item_count, 1) }
+}
+
+// How many items a batch can hold at this padded length.
+spec fn room_at(length: Int, limits: Limits) -> Int {
+  if length > 0 { min(limits.max_cost / length, limits.max_items) } else { limits.max_items }
+}
+
 // Whether that many parts can hold all of its items, with none left empty.
 spec fn can_split(batch: Batch, part_count: Int) -> Bool {
   min(batch.positions.size, 1) <= part_count <= batch.positions.size

@@ -253,3 +253,21 @@ spec fn keeps_steps(order: [Size], workers: Int) -> Bool {
 spec fn is_order(order: [Size]) -> Bool {
   every index: Size { order.count_of(index) == Int(index < order.size) }
 }
+
+// Whether each class has a seat for each item of each of its batches, and no others.
+spec fn are_seats(seats: [List<Size>], shapes: [Shape], padded_lengths: [Int]) -> Bool {
+  seats.size == padded_lengths.size and every class, length in padded_lengths {
+    seats[class].size == seat_count(shapes, length) and every index: Size {
+      seats[class].count_of(index)
+        == if is_at(shapes, index, length) { shapes[index].count } else { 0 }
+    }
+  }
+}
+
+spec fn seat_count(shapes: [Shape], length: Int) -> Int {
+  shapes.sum(shape => if shape.padded_length == length { shape.count } else { 0 })
+}
+
+spec fn is_at(shapes: [Shape], index: Size, length: Int) -> Bool {
+  index < shapes.size and shapes[index].padded_length == length
+}

@@ -189,3 +189,10 @@ fn padding_of(batches: [Batch], lengths: [Int]) -> i128 {
 
   padding
 }
+
+// Whether each of its positions is that of an item which its padded length holds.
+spec fn holds_items(batch: Batch, lengths: [Int]) -> Bool {
+  every position in batch.positions {
+    position < lengths.size and 0 <= lengths[position] <= batch.padded_length
+  }
+}

@@ -1,12 +1,6 @@
-// Lemmas about the positions in a plan.
+// Shows that a plan's totals only depend on its items, and that its steps and loads are even.
 
 part of batching
-
-spec fn holds_items(batch: Batch, lengths: [Int]) -> Bool {
-  every position in batch.positions {
-    position < lengths.size and 0 <= lengths[position] <= batch.padded_length
-  }
-}
 
 // The padding comes to the same whether it's added up batch by batch, or item by item.
 proof fn padding_adds_up(batches: [Batch], lengths: [Int], positions: [Size], choice: [Int]) {

@@ -2,34 +2,6 @@
 
 part of classes
 
-// Whether the items between each two neighboring cuts have the histogram's length.
-spec fn describes(histogram: Histogram, sorted: [Int]) -> Bool {
-  histogram.items_before[histogram.lengths.size] == sorted.size
-    and every cut in 0..histogram.lengths.size {
-      every at in histogram.items_before[cut]..histogram.items_before[cut + 1] {
-        at < sorted.size and sorted[at] == histogram.lengths[cut]
-      }
-    }
-}
-
-// Whether no class is cheaper than the difference between the costs at its ends, up to cut `last`.
-spec fn has_no_shortcut(histogram: Histogram, costs: [i128], penalty: Int, last: Int) -> Bool {
-  0 <= last <= histogram.lengths.size
-    and costs.size == last + 1
-    and costs[0] == 0
-    and every to in 1..=last {
-      every from in 0..to {
-        costs[to] <= costs[from] + size_between(histogram, from, to) + penalty
-      }
-    }
-}
-
-spec fn size_between(histogram: Histogram, from: Int, to: Int) -> Int {
-  require 0 <= from < to <= histogram.lengths.size
-
-  (histogram.items_before[to] - histogram.items_before[from]) * histogram.lengths[to - 1]
-}
-
 spec fn size_before(histogram: Histogram, sorted: [Int], choice: [Int], cut: Int) -> Int {
   require 0 <= cut <= histogram.lengths.size, histogram.items_before[cut] <= sorted.size
 

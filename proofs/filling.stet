@@ -3,32 +3,6 @@
 
 part of filling
 
-pub spec fn batches_needed(
-  lengths: [Int],
-  positions: [Size],
-  choice: [Int],
-  limits: Limits,
-) -> Int {
-  choice.sum(
-    length => parts_needed(items_in_class(lengths, positions, choice, length), length, limits)
-  )
-}
-
-// How many of the items at these positions are padded to this length.
-pub spec fn items_in_class(lengths: [Int], positions: [Size], choice: [Int], length: Int) -> Int {
-  positions.count(position => padded(choice, lengths.get(position) else 0) == length)
-}
-
-spec fn parts_needed(item_count: Int, length: Int, limits: Limits) -> Int {
-  room = room_at(length, limits)
-  if room > 0 { item_count.ceil_div(room) } else { min(item_count, 1) }
-}
-
-// How many items a batch can hold at this padded length.
-spec fn room_at(length: Int, limits: Limits) -> Int {
-  if length > 0 { min(limits.max_cost / length, limits.max_items) } else { limits.max_items }
-}
-
 // However these items are batched within the limits, it takes at least `batches_needed`.
 pub proof fn no_way_has_fewer_batches(
   batches: [Batch],

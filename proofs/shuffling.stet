@@ -2,24 +2,6 @@
 
 part of shuffling
 
-spec fn is_at(shapes: [Shape], index: Size, length: Int) -> Bool {
-  index < shapes.size and shapes[index].padded_length == length
-}
-
-spec fn seat_count(shapes: [Shape], length: Int) -> Int {
-  shapes.sum(shape => if shape.padded_length == length { shape.count } else { 0 })
-}
-
-// Whether each class has a seat for each item of each of its batches, and no others.
-spec fn are_seats(seats: [List<Size>], shapes: [Shape], padded_lengths: [Int]) -> Bool {
-  seats.size == padded_lengths.size and every class, length in padded_lengths {
-    seats[class].size == seat_count(shapes, length) and every index: Size {
-      seats[class].count_of(index)
-        == if is_at(shapes, index, length) { shapes[index].count } else { 0 }
-    }
-  }
-}
-
 proof fn steps_stay_together(order: [Size], steps: [Size], count: Size, workers: Int) {
   require workers >= 1, order.size == count, steps.size == count.ceil_div(workers), is_order(steps)
   require every at, step in steps { (step == count / workers) == (at == count / workers) }
