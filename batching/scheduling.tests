@@ -69,6 +69,16 @@ test "equal items take as long as a worker's fair share, or one item longer over
   expect steps.sum(step => step[0].cost()) <= count.ceil_div(workers) + Int(steps.size > 1)
 }
 
+// This is the README's example of that limit.
+test "no step is added for balance, so one more worker can be slower, and a smaller budget helps" {
+  lengths: List<Int> = List.filled(1000, 8) + [16, 24, 32, 40, 48, 56, 64]
+  (workers, budget, time) = each((7, 8000, 1208), (8, 8000, 8000), (8, 256, 1192))
+  planned = plan(lengths, Settings { budget, max_classes: 8, workers })
+  expect planned.steps().sum(step => step[0].cost()) == time
+}
+
+// The same, against a slow model.
+
 // Some items of one padded length, which are a whole class or one of its batches.
 data Group { count: Int, length: Int }
 
