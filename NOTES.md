@@ -18,10 +18,9 @@ These hold whether or not a plan is shuffled, however often it's resumed, and on
 11. A program that only imports the package can be released, and can confirm all that README.md calls proved.
 
 ## Other rules
-The owner has decided the first four.
+The owner has decided the first three, and also that no step is added for balance, which is among README.md's limits.
 - **A batch is padded to its class's length,** and not to its own longest item, so that the limit on distinct lengths holds. The budget and the waste are measured that way. Nine items of length 1 and one of 10, with one class and a budget of 20, get 81 of padding and not 9.
 - **Giving every worker as many batches comes before speed,** since workers that run in lockstep can hang otherwise. On two workers, batches that cost 100, 100 and 2 can become 100 beside 50 and then 50 beside 2, which takes 150 and not 102.
-- **No step is added for balance.** On two workers with a budget of 1,000 and two classes, 1,000 items of length 1 run beside one of length 2 and take 1,000, where two steps would take about 500.
 - **Steps are balanced, and workers' totals only to within one batch.** Unshuffled, worker 0 gets the costliest batch of every step, so batches of 10, 9, 7 and 6 give two workers 17 and 15.
 - Oversized items have no say in the padded lengths, and don't count toward the waste.
 - If the lengths round up to fewer distinct multiples than `max_classes`, each of those gets a class.

@@ -1,7 +1,18 @@
 # batching
-Groups items of different lengths, such as audio clips or sentences, into batches that need little padding. You give it the lengths, a budget per batch, and how many distinct padded lengths you allow. It chooses the lengths that need the least padding, fills the batches, and deals them to your workers so that those of like cost run together.
+This package groups items of different lengths, such as audio clips or sentences, into batches that need little padding. Items that are processed together all cost as much as the length that they're padded to, so the choice of those lengths decides how much work is wasted.
 
-Add it with `stet add PATH/TO/THIS/FOLDER local/batching`, and then:
+You give it the items' lengths, a budget for each batch, and how many distinct padded lengths you allow. It chooses the lengths that need the least padding, fills the batches, and deals them to your workers so that batches of like cost run together. Afterward it puts your results back in the items' original order.
+
+## A first program
+Make a project and add the package to it:
+
+```sh
+stet new my_program tool empty
+cd my_program
+stet add PATH/TO/THIS/FOLDER local/batching
+```
+
+Put this in src/main.stet:
 
 ```stet
 import local/batching { Settings }
@@ -10,7 +21,7 @@ fn main() {
   words = ["fig", "pineapple", "ox", "a very long name indeed", "watermelon", "yam", "mandarin"]
   settings = Settings { budget: 20, max_classes: 2, workers: 3 }
   plan = batching.plan(words.map(word => word.size), settings)
-  Console.print("{plan.padded_lengths}, padding {plan.padding}")  // [3, 10], padding 4
+  Console.print("{plan.padded_lengths}, padding {plan.padding}")
 
   // Work on each batch. Its positions say which items it holds.
   results = plan.batches.map(
@@ -20,42 +31,43 @@ fn main() {
   // Items that are longer than the budget are in no batch, so you decide what they get.
   skipped: List<Text> = plan.oversized.map(_ => "(too long)")
   Console.print(plan.restore(results, skipped).join(" "))
-  // fig pineapple. ox. (too long) watermelon yam mandarin..
 }
+```
+
+`stet run` then prints:
+
+```text
+[3, 10], padding 4
+fig pineapple. ox. (too long) watermelon yam mandarin..
 ```
 
 demo/main.stet is a longer program, which runs the batches worker by worker.
 
 ## The plan
-`plan(lengths, settings)` fails if a length is negative or a setting is below 1. Lengths can be in any unit, as long as the budget is in the same one. `workers` and `multiple` are 1 if you leave them out, and nothing is shuffled unless you give a `shuffle`.
+The items that share a padded length are a *class*. A batch's *cost* is its count of items times its padded length, and a *step* is the batches that run at the same time, one for each worker.
 
-| In a Plan | What it is |
-|-|-|
-| `padded_lengths` | The chosen lengths, in rising order. Each item is padded to the shortest that holds it. |
-| `batches` | The batches in running order, which is from the costliest down in a new, unshuffled plan. Each has a `padded_length`, its items' `positions` in your list, and a `cost()`, which is its count times its padded length. |
-| `finished` | How many of the batches had run before the plan was resumed. They come first, and are in no step and no worker's list. |
-| `oversized` | The positions of the items that are longer than the budget. |
-| `padding`, `waste()` | The total padding, and its share of the batches' cost, from 0 to 1. |
-| `steps()` | For each step, the batches that run at the same time, one for each worker. |
-| `batch_indexes(worker)` | The indexes in `batches` of that worker's batches. Workers are numbered from 0. |
-| `restore(results, oversized_results)` | Takes a list of results for each batch, and a result for each oversized item, and returns them all in the original order. It fails if any count is wrong. |
-| `restore_indexed(indexed, oversized_results)` | The same, but each list comes with its batch's index, so they can be in any order. |
-| `resume(finished_steps, workers, fingerprint)` | A plan for the rest of the epoch, as described below. The fingerprint is optional. |
-| `fingerprint()` | A whole number to save, which tells this plan from others. |
-| `lengths`, `budget`, `workers`, `shuffle` | What it was given. |
-
-The budget limits a batch's count as well as its cost, so items of length 0, which cost nothing, can't make a batch of any size.
+The budget limits a batch's count as well as its cost, which matters for items of length 0. Lengths can be in any unit, as long as the budget is in the same one. `workers` and `multiple` are 1 if you leave them out, and nothing is shuffled unless you give a `shuffle`. `plan(lengths, settings)` fails if a length is negative or a setting is below 1.
 
 The same input always gives the same plan, so workers in separate processes can each work it out.
 
-Every worker gets the same number of batches. The exception is when each batch is down to a single item, and then the last step may be short.
-
-A plan takes the fewest steps that its padded lengths allow, and never adds one for the sake of balance. So batches of different padded lengths that run together can differ a lot in cost, which matters most if there are few steps.
-
-A million clips take about 0.3 s to plan with 30 classes, and 0.7 s with 10,000. The slowest million that we've tried, with distinct lengths that span all of Int's range, take about 4 s. Memory grows with the items, and not with the classes or the workers.
+| In a Plan | What it is |
+|-|-|
+| `item_count` | How many items you gave, including the oversized ones. Restoring returns that many results. |
+| `padded_lengths` | The chosen lengths, in rising order. Each item is padded to the shortest that holds it. |
+| `batches` | The batches in running order, which is from the costliest down in a new, unshuffled plan. Each has a `padded_length`, a `cost()`, and its items' `positions` in your list, in rising order. |
+| `oversized` | The positions of the items that are longer than the budget, which are in no batch. |
+| `padding`, `waste()` | The total padding, and its share of the batches' cost, from 0 to 1. |
+| `steps()` | The batches of each step, in the order of their workers. |
+| `batch_indexes(worker)` | The indexes in `batches` of that worker's batches. Workers are numbered from 0, and it panics for one that doesn't exist. |
+| `restore(results, oversized_results)` | Takes a list of results for each batch, and a result for each oversized item, and returns them all in the original order. It fails if any count is wrong. |
+| `restore_indexed(indexed, oversized_results)` | The same, but each list comes with its batch's index, so they can be in any order. |
+| `resume(finished_steps, workers, fingerprint)` | A plan for the rest of the epoch, as described below. The fingerprint is optional. |
+| `finished` | How many of the batches had run before the plan was resumed. They come first, and are in no step and no worker's list. |
+| `fingerprint()` | A whole number to save, which tells this plan from others. |
+| `lengths`, `budget`, `workers`, `shuffle` | What it was given. |
 
 ## Gathering results from workers
-`restore` trusts that its lists are in the order of `batches`. If they arrive in any other, such as worker by worker, put each in a `BatchResults` with its batch's index, and call `restore_indexed`. With the plan above, and `BatchResults` imported:
+If results don't arrive in the order of `batches`, put each batch's in a `BatchResults` with its index, and call `restore_indexed`. To try it, import `BatchResults` in the first program, and add this to the end of `main`:
 
 ```stet
 var gathered = List<BatchResults<Text>>()
@@ -72,10 +84,8 @@ Console.print(plan.restore_indexed(gathered, skipped).join(" "))
 
 It fails with a `BadIndex` if an index is `unknown`, `repeated` or `missing`, or else with `restore`'s `Mismatch` if a count is wrong. Either names the batch's index.
 
-A resumed plan needs its finished batches' results too, and those keep their indexes. The others may not, so drop any results of a step that didn't finish.
-
 ## Multiples of 8 or 64
-Accelerators run fastest when a padded length is a multiple of a number such as 8 or 64. Add `multiple: 8` to the settings, and the padded lengths are the multiples of 8 that need the least padding. Zero counts as one.
+Accelerators run fastest when a padded length is a multiple of a number such as 8 or 64. Add `multiple: 8` to the settings, and the padded lengths are the multiples of 8 that need the least padding. Zero counts as a multiple.
 
 ```stet
 lengths: List<Int> = [1, 1, 16, 16, 16, 24]
@@ -83,24 +93,19 @@ plan = batching.plan(lengths, Settings { budget: 48, max_classes: 2, multiple: 8
 Console.print("{plan.padded_lengths}, padding {plan.padding}")  // [16, 24], padding 30
 ```
 
-That can beat rounding up afterward. With no multiple, these items get 1 and 24, and rounding those to 8 and 24 would need 38. Padding and waste are measured from the items' own lengths. Every padded length is used, so there may be fewer than `max_classes`. Planning takes about as long as without a multiple, or less.
-
-**If every padded length has to be a multiple, make the budget one too.** Otherwise an item can be within the budget when its next multiple isn't. It still runs, so the last padded length is then that of the longest such item, and shorter items may share it. With two classes and a multiple of 8, lengths 3, 17 and 18 get 8 and 18 under a budget of 20. Under a budget of 16, the 17 and the 18 are oversized.
+That can beat rounding up afterward. With no multiple, these items get 1 and 24, and rounding those to 8 and 24 would need 38. Padding and waste are measured from the items' own lengths. Every padded length is used, so there may be fewer than `max_classes`.
 
 ## Training
 **To shuffle,** add `shuffle: Shuffle { seed, epoch }` to the settings. Both can be any Int. They decide which items of a class share a batch, the order of the steps, and which worker gets which batch of a step. The padding is the unshuffled plan's, and so are each step's padded lengths and counts. A short last step stays last, on the lowest-numbered workers.
 
 **To resume,** call `plan.resume(finished_steps, workers, fingerprint)`, which leaves the old plan as it was. It fails if you give a fingerprint that isn't this plan's, or else if the count is negative or above the plan's steps, or else if `workers` is below 1.
 - On as many workers, the remaining steps are exactly as they were. On another number, the unfinished items are batched and dealt again, and shuffled if the plan was. Each keeps its padded length.
-- `batches` starts with the finished ones, in their old order, and `restore` takes results for those too. The padded lengths, padding, waste and oversized items are still the whole epoch's.
+- `batches` starts with the finished ones, which keep their indexes, and restoring takes results for those too. The padded lengths, padding, waste and oversized items are still the whole epoch's.
 - A resumed plan can be resumed, and the count is then of its own steps.
 
-A restarted process has to work out the old plan first, **with the workers that the epoch began on,** and then repeat each resume. If it works out another plan, items are skipped or run twice. So save `plan.fingerprint()` beside the count of steps, and give both to `resume`, which then refuses the wrong plan.
-- Equal plans have the same fingerprint in any process or build. It's from 0 to 2^53 - 1, so it survives being saved as a float, as in JSON.
-- Plans that differ in their lengths, batches, finished count, workers, budget or shuffle have different ones, except by a chance of 1 in 2^53 for each pair, or about 1 in 9 quadrillion. It's the first 53 bits of a SHA-256 hash.
-- It only knows the items' lengths, so it can't tell if you swap two items of the same length.
+**A fingerprint** is the first 53 bits of a SHA-256 hash, so it survives being saved as a float, as in JSON. Equal plans have the same one in any process or build. Plans that differ in their lengths, batches, finished count, workers, budget or shuffle have different ones, except by a chance of 1 in 2^53 for each pair.
 
-This job saves and checks it (demo/training.stet):
+This job, which is demo/training.stet, does all three:
 
 ```stet
 import local/batching { Batch, Settings, Shuffle }
@@ -154,58 +159,50 @@ fn main() {
 }
 ```
 
-Shuffling a million clips adds 0.1 to 0.2 s to their plan, and resuming them takes 0.1 to 0.3 s. They cost more if nearly every item has a batch of its own. With a million classes, a plan takes about 0.3 s, a shuffled one 0.8 s, and resuming that 1.1 s. The fingerprint of a million clips takes about 0.02 s, each time that it's asked for or checked.
+## Limits
+- **No step is added for balance, so one more worker can be slower.** A step takes as long as its costliest batch, and batches of different padded lengths can differ a lot in cost, which matters most if there are few steps. A smaller budget helps. Take 1,000 items of length 8 and one each of 16, 24, 32, 40, 48, 56 and 64, in eight classes. With a budget of 8,000, their steps' costliest batches add up to 1,208 on seven workers, and to 8,000 on eight. With a budget of 256, they add up to 1,192 on eight.
+- **The last step can be short, and workers in lockstep then have to sit it out.** That happens only when every remaining batch is down to a single item. Have each worker go through all of `steps()`, and take part in that step with no batch, so that the others don't wait for it forever.
+- **A budget that isn't a multiple can leave the last padded length off the multiple.** An item can be within the budget when its next multiple isn't. It still runs, so the last padded length is that of the longest such item, and shorter items may share it. With two classes and a multiple of 8, lengths 3, 17 and 18 get 8 and 18 under a budget of 20. Make the budget a multiple too, such as 24, or 16 if those items should be oversized.
+- **A multiple above the budget leaves one length for all the items that aren't empty,** however many classes you allow. Raise the budget, or use a smaller multiple.
+- **A restart has to work out the same plan again,** with the workers that the epoch began on, and then repeat each resume. If it works out another, items are skipped or run twice. So save `plan.fingerprint()` beside the count of steps, and give both to `resume`, which then refuses the wrong plan. Without a fingerprint, nothing checks.
+- **A fingerprint only knows the items' lengths,** so it can't tell if you swap two items of the same length. Keep your items in the same order from one start to the next.
+- **Results in the wrong order can be restored to the wrong items, with no failure.** `restore` checks their counts, and trusts that the lists are in the order of `batches`, so use `restore_indexed` if they may not be. With either, keep each batch's results in the order of its `positions`. Resuming can change the indexes of unfinished batches, so drop any results of a step that didn't finish.
+- **Your own `claim never panics` or `must not panic` isn't proved for code that calls `plan` or `resume`,** since Stet works that out afresh. Keep those calls outside the code that you claim it of, and confirm the package's own proof as the next section says.
 
 ## What's proved
-The proofs take Stet's standard library on trust, and assume that memory doesn't run out. To confirm them, run `stet prove deps` in your own project. That confirms that `plan` and `resume` never panic, but your own `claim never panics` or `must not panic` on code that calls them isn't proved, since Stet works that out afresh.
+The proofs take Stet's standard library on trust, and assume that memory doesn't run out. To confirm them, run `stet prove deps` in your own project. These are the main promises, and they hold whether or not a plan is shuffled or resumed.
+1. **No batch is over the budget,** in its cost or in its count, and none is empty.
+2. **No item is lost, repeated or cut short.** Each is in exactly one batch, at the shortest chosen length that holds it. If it's longer than the budget, it's listed once as oversized instead.
+3. **The padding is the least possible.** There are at most `max_classes` padded lengths, and no other choice of that many multiples needs less. `padding` is the batches' real padding.
+4. **Results go back in the original order.** Both ways of restoring put each result at its own item's position, and fail exactly when a count or an index is wrong. This is proved for Int and Text results, and the code is the same for any type.
+5. **All valid input gets a plan.** `plan` and `resume` always end, never panic or overflow, and fail exactly when this page says that they do.
 
-Some mistakes can still give a wrong answer with no failure. If you resume without a fingerprint, nothing checks that you rebuilt the same plan. `restore` only checks its results' counts, and not that they're in the order of `batches`. And with either way of restoring, each batch's results have to be in the order of its `positions`.
+These finer points are proved too. In a resumed plan, those on steps and workers are about the remaining batches.
+- **Padded lengths.** Each has a batch, and is a multiple. The exception is the last one described under Limits, which promise 3 then counts as a multiple. With a multiple of 1, each is an item's length.
+- **Steps.** No other way of batching the items, at the same padded lengths and within the budget, takes fewer steps. A step's batches are neighbors in cost, and differ by at most one item if they have the same padded length.
+- **Workers.** Each gets as many batches, unless every batch holds a single item. No worker's total cost is above another's by more than the costliest batch. `steps` and `batch_indexes` each give every batch out once, and agree on who runs it and when.
+- **Shuffling** keeps the padded lengths, the padding, the total cost and the oversized items. It keeps the steps too, in some order, each with the same padded lengths and counts, and a short one last.
+- **Resuming** keeps the same four things, and the batches that have run. On as many workers, it keeps the other batches too. A wrong fingerprint is always the failure that it names.
+- **The rest of a Plan.** The padded lengths, the oversized items and each batch's positions rise, and unshuffled batches run from the costliest down. `waste` is the padding divided by the cost, or 0 if there's no cost. A fingerprint is from 0 to 2^53 - 1. No method panics, except that `batch_indexes` checks on every call that the worker exists.
 
-**`plan`, shuffled or not**
-- It always ends, and never panics or overflows. It fails exactly when a length is negative or a setting is below 1.
-- No batch is empty, holds more items than the budget, or has a count times padded length that's over the budget.
-- Each item is in exactly one batch, or else is listed once as oversized, which happens exactly when it's longer than the budget.
-- Each item in a batch is padded to the shortest of `padded_lengths` that holds it. There are at most `max_classes` of those, and each has a batch.
-- Each padded length is a multiple of `multiple`, with one exception. If the longest item that fits would be over the budget once rounded up, its own length is used.
-- With a multiple of 1, each padded length is the length of an item.
-- `padding` is the batches' real padding, and no other choice of at most `max_classes` multiples needs less. Where the exception applies, that item's length counts as one of the multiples.
-- Batches are filled: no other way of batching the items, each at the same padded length, keeps to those two limits in fewer steps. Other lengths, or more padding, might take fewer.
-- Unless they're shuffled, the batches go from the costliest down.
-- Every worker gets the same number of batches, unless every batch holds a single item.
-- Batches that run together are neighbors in cost: no batch of another step has a cost that lies between theirs. Neighbors can still differ a lot.
-- Batches that run in the same step, at the same padded length, differ by at most one item.
-- `padded_lengths`, `oversized` and each batch's `positions` are in rising order.
+## What's only tested
+- A shuffle is fair, and another seed or epoch gives another draw. The proofs would also hold if nothing moved, so the tests count the outcomes of small plans over 3,000 epochs.
+- Equal plans have the same fingerprint, and others don't. The proofs would also hold if it were always 0, so the tests compare 5,000 small plans, and check two fingerprints that were worked out separately.
+- Saved checkpoints still get the same plans. A test has a checksum of 100 plans and their resumes.
+- How many batches each class gets is compared with a slow model, and a resumed plan's steps with those of a new plan for the same items.
+- In an unshuffled plan, no other order of the batches is quicker, and nor is any other way of sharing the last step. Items of one length take at most one item's time longer than an even split among the workers.
+- `waste` is still from 0 to 1 after rounding.
+- The tests check how ties are broken, which problem any other failure names, and each message.
+- Programs that add the package can be released and can confirm its proofs, and the package can be published. slow/shipping.sh checks those, and `stet test` doesn't run it.
 
-**Shuffling**
-- A shuffled plan has the unshuffled plan's padded lengths, padding, total cost and oversized items.
-- It has the same steps in some order, each with the same padded lengths and counts. A short last step stays last.
+## Speed
+These times are for a million items, and were measured on a machine with four cores. test/large.stet prints times like them, and doesn't fail if they grow.
 
-**`resume`, however often it's repeated**
-- It always ends, and never panics or overflows. It fails exactly when it's given a fingerprint that isn't the plan's, or the count or the workers are out of range. A wrong fingerprint is always the failure that it names.
-- The finished batches are the earlier finished ones and those of the finished steps, unchanged and in their old order. On as many workers, the other batches are unchanged too.
-- Each item that fits is still in exactly one batch, finished or not, at its first padded length. Each batch is still within the budget, in cost and in count, and its positions still rise.
-- The padded lengths, padding, total cost and oversized items don't change.
-- The remaining batches keep `plan`'s rules on the fewest steps, their order, and how they're shared among the workers.
+| The items | Planning | Planning with a shuffle | Resuming the shuffled plan on other workers |
+|-|-|-|-|
+| Audio clips, in 30 classes | 0.1 s | 0.2 s | 0.1 s |
+| The same, in 10,000 classes | 0.3 s | 0.4 s | 0.2 s |
+| The same, with a class for every length | 0.3 s | 0.9 s | 0.9 s |
+| The slowest that we've tried, with distinct lengths across all of Int's range | 1.5 s | 1.9 s | 0.6 s |
 
-**A Plan's other methods, shuffled, resumed or not**
-- `steps` gives each remaining batch out exactly once, and so does `batch_indexes` over all the workers. They agree on which worker runs it, and in which step.
-- No worker's total cost is above another's by more than the costliest batch, counting only the remaining ones. That says little if there are few steps.
-- `restore` puts each result at its own item's position, and fails only if a count is wrong.
-- `restore_indexed` does the same, whatever order the lists come in. It fails exactly when an index is unknown, repeated or missing, or a count is wrong. The proofs of both are for Int and Text results, and the code is the same for any type.
-- `fingerprint` is from 0 to 2^53 - 1. That it tells plans apart is only tested.
-- `waste` is the padding divided by the batches' cost, or 0 if they cost nothing.
-- None of them panics, except that `batch_indexes` checks on every call that the worker exists.
-
-**Only tested**
-- That a shuffle is fair, and that another seed or epoch gives another draw. The proofs would also hold if nothing moved. The tests count the outcomes of small plans over 3,000 epochs, for resumed plans too.
-- That equal plans have the same fingerprint, and others don't. The proofs would also hold if it were always 0. The tests compare 5,000 small plans, and check two fingerprints that were worked out separately. The chance of 1 in 2^53 rests on SHA-256.
-- That plans with a multiple of 1 are the same as before that setting was added. A test has a checksum of 100 of the earlier plans, shuffled and resumed ones too.
-- How many batches each class gets, within those rules. Their costs are compared with a plain version's, and a resumed plan's steps with those of a new plan for the same items.
-- That no other way of sharing an unshuffled plan's last step among the workers finishes sooner.
-- That if all the items have the same length, the plan takes at most one item's time longer than an even split among the workers.
-- That no other order of the same batches runs in less time.
-- That `waste` is still from 0 to 1 after rounding.
-- Which problem any other failure names, and each message.
-- That programs which add the package can be released and can confirm its proofs, and that it can be published. slow/shipping.sh checks those in about three minutes, and `stet test` doesn't run it.
-
-The times above were measured. test/large.stet prints them, and doesn't fail if they grow.
+Planning with a multiple takes about as long, or less. The clips' fingerprint takes 0.02 to 0.07 s, each time that it's asked for or checked. Memory grows with the items, and not with the classes or the workers.
