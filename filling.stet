@@ -63,8 +63,6 @@ pub fn fill(
   proof items_add_up(classes, positions)
   prove every class in classes {
     class.positions.size == 0 or 0 <= class.padded_length <= limits.max_cost
-  } by {
-    prove class.positions.size == 0 or times_in(classes, class.positions[0]) > 0
   }
 
   fewest = classes.map(class => fewest_parts(class, limits))
@@ -75,7 +73,6 @@ pub fn fill(
       limits,
     )
   )
-  prove every index, class in classes { can_split_within(class, fewest[index], limits) }
   counts = part_counts(classes, fewest, wanted)
   prove every index, class in classes { can_split_within(class, counts[index], limits) } by {
     more_parts_stay_within(class, fewest[index], counts[index], limits)

@@ -71,8 +71,12 @@ proof fn totals_are_equal(batches: [Batch], others: [Batch], lengths: [Int], cho
   filling.joined_has_each(batches)
   filling.joined_has_each(others)
   padding_is_sum_over_items(batches, lengths, choice)
-  padding_is_sum_over_items(others, lengths, choice)
   cost_is_sum_over_items(batches, lengths, choice)
+
+  // The other batches' padding is a sum over their items too.
+  padding_is_sum_over_items(others, lengths, choice)
+
+  // So is their cost, and they hold the same items in another order.
   cost_is_sum_over_items(others, lengths, choice)
   prove is_permutation(
     batches.flat_map(batch => batch.positions),
